@@ -1,0 +1,159 @@
+// One singer's lungs and voice. Only this file can change a Singer, so its claims hold everywhere.
+import ./members { Member }
+import ./pitch { Pitch }
+import ./ticks { ticks_per_second }
+
+pub const full_air = 120_000
+pub const breath_ticks = 2 * ticks_per_second
+
+// A gasp takes twice as long as a breath that was granted, and only half fills the lungs.
+const gasp_ticks = 2 * breath_ticks
+const air_after_gasp = full_air / 2
+
+// A voice tires on its last quarter of air. Its strain starts well above zero, so that the warning
+// can be heard from its first moment.
+const tired_air = full_air / 4
+pub const first_strain = 40
+const shortest_warning = 3 * ticks_per_second
+const fastest_drain = 430
+
+pub type Air = Int where 0 <= it <= full_air
+pub type Strain = Int where 0 <= it <= 100
+pub type TicksLeft = Int where 1 <= it <= gasp_ticks
+
+pub table Loudness | word: Str   | effort: Int {
+  p                | "soft"      | 5
+  mp               | "gentle"    | 6
+  mf               | "full"      | 7
+  f                | "loud"      | 8
+  ff               | "very loud" | 10
+}
+
+pub type Activity = singing | breathing(TicksLeft) | gasping(TicksLeft)
+
+// What a listener hears from one singer. The more strain, the breathier and flatter the tone.
+pub type Sound = tone(pitch: Pitch, strain: Strain) | breath | gasp
+
+// While they breathe in, `pitch` is the note that they'll come back on. `warned_ticks` is how long
+// they've been sounding tired without a break.
+pub type Singer {
+  pub readonly member: Member,
+  pub readonly pitch: Pitch,
+  pub readonly air: Air,
+  pub readonly activity: Activity = :singing,
+  pub readonly warned_ticks: Size = 0,
+}
+  claim @member.lowest <= @pitch <= @member.highest
+  claim if @activity != :singing or @air > tired_air { @warned_ticks == 0 }
+  // The last quarter of the air can't be spent faster than the warning is given.
+  claim if @activity == :singing { @air + (@warned_ticks + 1) * fastest_drain > tired_air }
+
+pub fn Singer.new(member: Member, pitch: Pitch) -> Singer {
+  require member.can_reach(pitch)
+
+  Singer { member, pitch, air: full_air / 100 * member.first_air_percent }
+}
+
+pub fn Singer.is_singing(self) -> Bool { @activity == :singing }
+
+pub fn Singer.is_tired(self) -> Bool { @is_singing() and @air <= tired_air }
+
+pub fn Singer.sings(self, pitch: Pitch) -> Bool { @is_singing() and @pitch == pitch }
+
+pub fn Singer.sound(self) -> Sound {
+  claim (result is :tone(_, _)) == (@activity == :singing)
+  claim if result is :tone(pitch, strain) {
+    pitch == @pitch
+      and @member.lowest <= pitch <= @member.highest
+      and (if @is_tired() { strain >= first_strain } else { strain == 0 })
+  }
+
+  match @activity {
+    :singing if @air > tired_air => :tone(@pitch, 0)
+    :singing => :tone(@pitch, 100 - (100 - first_strain) * @air / tired_air)
+    :breathing(_) => :breath
+    :gasping(_) => :gasp
+  }
+}
+
+// The air that one tick of singing takes. A note is high or low for the voice that sings it.
+pub fn Singer.drain(self, loudness: Loudness) -> Int {
+  claim 0 < result <= fastest_drain
+
+  (24 + @pitch - @member.lowest) * loudness.effort
+}
+
+pub proof fn higher_notes_take_more_air(low: Singer, high: Singer, loudness: Loudness) {
+  require low.member == high.member and low.pitch < high.pitch
+  claim low.drain(loudness) < high.drain(loudness)
+}
+
+pub proof fn louder_notes_take_more_air(singer: Singer, soft: Loudness, loud: Loudness) {
+  require Int(soft) < Int(loud)
+  claim singer.drain(soft) < singer.drain(loud)
+}
+
+// Grants a breath. Returns false if they're breathing in already.
+pub fn Singer.breathe(edit self) -> Bool {
+  claim result == old @is_singing()
+  claim if result { @activity == :breathing(breath_ticks) } else { self == old self }
+  claim @member == old @member and @pitch == old @pitch and @air == old @air
+
+  if not @is_singing() { return false }
+  @activity = :breathing(breath_ticks)
+  @warned_ticks = 0
+  true
+}
+
+// Returns false if the note is out of their range, or is the one that they have.
+pub fn Singer.cross_to(edit self, pitch: Pitch) -> Bool {
+  claim result == (@member.lowest <= pitch <= @member.highest and pitch != old @pitch)
+  claim @pitch == if result { pitch } else { old @pitch }
+  claim @member == old @member and @activity == old @activity
+  claim @air == old @air and @warned_ticks == old @warned_ticks
+
+  if pitch == @pitch or not @member.can_reach(pitch) { return false }
+  @pitch = pitch
+  true
+}
+
+// Lets one tick pass.
+pub fn Singer.advance(edit self, loudness: Loudness) {
+  spec was_singing = old @is_singing()
+  claim @member == old @member and @pitch == old @pitch
+
+  // Singing spends air, so nobody takes any in while they sing.
+  claim if was_singing { @air == max(0, old @air - old @drain(loudness)) }
+
+  // They gasp just when their air runs out, and never without a long enough warning.
+  claim (@sound() == :gasp and old @sound() != :gasp) == (was_singing and @air == 0)
+  claim if was_singing and not @is_singing() { old @warned_ticks >= shortest_warning }
+  claim @warned_ticks == if old @is_tired() and @is_singing() { old @warned_ticks + 1 } else { 0 }
+
+  match @activity {
+    :singing => @spend_air(loudness)
+    :breathing(1) => self = Singer { member: @member, pitch: @pitch, air: full_air }
+    :gasping(1) => self = Singer { member: @member, pitch: @pitch, air: air_after_gasp }
+    :breathing(left) => {
+      @air += (full_air - @air) / left
+      @activity = :breathing(left - 1)
+    }
+    :gasping(left) => {
+      @air += (air_after_gasp - @air) / left
+      @activity = :gasping(left - 1)
+    }
+  }
+}
+
+fn Singer.spend_air(edit self, loudness: Loudness) {
+  require @is_singing()
+
+  air_left = @air - @drain(loudness)
+  if air_left <= 0 {
+    self = Singer { member: @member, pitch: @pitch, air: 0, activity: :gasping(gasp_ticks) }
+    return
+  }
+
+  if @is_tired() { @warned_ticks += 1 }
+  @air = air_left
+}
