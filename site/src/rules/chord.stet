@@ -1,0 +1,41 @@
+// A chord, and how each of its notes leads to the next chord.
+import ./pitch { Pitch, note }
+import ./singer { Loudness }
+
+// A part is one line of the harmony, and has the same position in each chord of a piece. It's none
+// while that line rests.
+pub data Chord { name: Text, parts: List<Pitch?>, loudness: Loudness }
+
+// Reads notes that are written from the bottom up, with a dash for a rest, as in "F2 C3 - A3".
+pub fn Chord.new(name: Str, notes: Str, loudness: Loudness) -> Chord {
+  parts = notes.split(' ').list().map(word => if word == "-" { none } else { some(note(word)) })
+  Chord { name, parts, loudness }
+}
+
+// The notes that the chord requires.
+pub fn Chord.notes(self) -> List<Pitch> { @parts.filter_map(part => part) }
+
+// Where the part on this pitch goes next. A pitch that no part carries on from stays as it is.
+pub fn Chord.lead(self, pitch: Pitch, next: Chord) -> Pitch {
+  part = @parts.find(some(pitch)) else return pitch
+  next.part(part) else pitch
+}
+
+// The notes of the parts that rest in this chord and come in with the next.
+pub fn Chord.entering(self, next: Chord) -> List<Pitch> {
+  var notes = List<Pitch>()
+  for index, part in @parts {
+    if part is none and next.part(index) is some(pitch) { notes.push(pitch) }
+  }
+
+  notes
+}
+
+pub fn Chord.part(self, index: Int) -> Pitch? { try @parts.get(index) }
+
+test "each part leads to its own next note, and one that was resting enters" {
+  (first, second) = (Chord("C", "C3 - E4 G4", :p), Chord("F/C", "C3 A3 F4 -", :p))
+  expect first.notes() == [48, 64, 67]
+  expect first.notes().map(pitch => first.lead(pitch, second)) == [48, 65, 67]
+  expect first.entering(second) == [57]
+}

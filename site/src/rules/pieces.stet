@@ -1,0 +1,93 @@
+// The music. A piece is a ring of chords, which goes round for as long as the choir can hold it.
+import ./chord { Chord }
+import ./pitch { Pitch, note }
+import ./singer { Loudness }
+import ./ticks { ticks_per_second }
+
+pub const chord_ticks = 10 * ticks_per_second
+const chords_per_round = 8
+pub const round_ticks = chords_per_round * chord_ticks
+
+// A change is announced this long before it comes.
+pub const notice_ticks = 6 * ticks_per_second
+
+pub table Piece | title: Str        | level: Str | blurb: Str {
+  evensong      | "Evensong"        | "Gentle"   | "Five or six notes, warm and close to home."
+  aurora        | "Aurora"          | "Restless" | "Six or seven notes that drift between keys."
+  vault         | "The Great Vault" | "Perilous" | "Up to eight notes, and few voices to spare."
+}
+
+const evensong_chords: List<Chord> = [
+  Chord("F", "F2 C3 A3 F4 - C5", :p),
+  Chord("Fmaj7", "F2 C3 A3 E4 - C5", :p),
+  Chord("F6", "F2 D3 A3 F4 - C5", :p),
+  Chord("Gm9", "G2 D3 B♭3 F4 A4 D5", :mp),
+  Chord("Am7", "A2 E3 C4 E4 G4 E5", :mp),
+  Chord("B♭maj9", "B♭2 F3 C4 D4 A4 F5", :mf),
+  Chord("Gm7", "G2 D3 B♭3 F4 B♭4 D5", :mp),
+  Chord("B♭m6/F", "F2 D♭3 B♭3 F4 G4 D♭5", :p),
+]
+
+const aurora_chords: List<Chord> = [
+  Chord("A♭maj7", "A♭2 E♭3 C4 E♭4 G4 C5 -", :p),
+  Chord("A♭maj7♯11", "A♭2 E♭3 C4 E♭4 G4 D5 -", :mp),
+  Chord("Fm9", "F2 C3 A♭3 E♭4 G4 C5 F5", :mp),
+  Chord("D♭maj7/F", "F2 D♭3 A♭3 F4 A♭4 C5 F5", :mp),
+  Chord("G♭maj9", "G♭2 D♭3 B♭3 F4 A♭4 D♭5 F5", :mf),
+  Chord("E♭add9/G", "G2 E♭3 B♭3 F4 B♭4 E♭5 G5", :mf),
+  Chord("Cadd9/G", "G2 E3 C4 E4 G4 D5 G5", :mp),
+  Chord("Cm9/G", "G2 E♭3 C4 E♭4 B♭4 D5 -", :p),
+]
+
+const vault_chords: List<Chord> = [
+  Chord("Gm9", "G2 D3 - B♭3 D4 F4 A4 D5", :mp),
+  Chord("Gm11", "G2 D3 G3 B♭3 C4 F4 A4 D5", :mp),
+  Chord("Fmaj9/A", "A2 C3 F3 A3 C4 G4 A4 E5", :mf),
+  Chord("B♭maj9", "B♭2 F3 - B♭3 D4 A4 C5 F5", :mf),
+  Chord("E♭maj9/B♭", "B♭2 E♭3 G3 B♭3 F4 B♭4 D5 G5", :f),
+  Chord("A♭maj9♯11", "A♭2 E♭3 G3 C4 E♭4 B♭4 D5 G5", :f),
+  Chord("Dm9/A", "A2 D3 A3 C4 E4 A4 D5 F5", :mf),
+  Chord("D7sus♭9/A", "A2 D3 - C4 E♭4 G4 A4 D5", :mp),
+]
+
+pub fn Piece.chords(self) -> [Chord] {
+  match self {
+    :evensong => evensong_chords
+    :aurora => aurora_chords
+    :vault => vault_chords
+  }
+}
+
+// The note that each member begins on, from Abe to Lucia.
+pub fn Piece.first_notes(self) -> List<Pitch> {
+  names = match self {
+    :evensong => "F2 C3 C3 C3 A3 A3 A3 F4 F4 F4 C5 C5"
+    :aurora => "A♭2 A♭2 E♭3 E♭3 C4 C4 E♭4 E♭4 G4 G4 G4 C5"
+    :vault => "G2 G2 D3 D3 B♭3 B♭3 D4 D4 F4 A4 A4 D5"
+  }
+
+  names.split(' ').list().map(name => note(name))
+}
+
+pub fn Piece.chord_at(self, tick: Size) -> read Chord {
+  @chords()[tick / chord_ticks % chords_per_round]
+}
+
+pub fn Piece.chord_after(self, tick: Size) -> read Chord { @chord_at(tick + chord_ticks) }
+
+// Each round is a step louder than the last.
+pub fn Piece.loudness_at(self, tick: Size) -> Loudness {
+  Loudness.all.get(Int(@chord_at(tick).loudness) + tick / round_ticks) else :ff
+}
+
+pub fn ticks_until_change(tick: Size) -> Int { chord_ticks - tick % chord_ticks }
+
+pub fn is_change_near(tick: Size) -> Bool { ticks_until_change(tick) <= notice_ticks }
+
+// The notes that may be sung. A note that's about to enter opens early, since otherwise there would
+// be no way to have it covered when it comes.
+pub fn Piece.open_notes(self, tick: Size) -> List<Pitch> {
+  chord = @chord_at(tick)
+  if not is_change_near(tick) { return chord.notes() }
+  chord.notes() + chord.entering(@chord_after(tick))
+}

@@ -1,0 +1,34 @@
+import ./members { Member }
+
+test "the chords go round, and get louder until they're very loud" {
+  piece = Piece.evensong
+  expect [0, 199, 200, 1599, 1600].map(tick => piece.chord_at(tick).name)
+    == ["F", "F", "Fmaj7", "B♭m6/F", "F"]
+  expect [0, 1000, 1600, 2600, 160_000].map(tick => piece.loudness_at(tick))
+    == [:p, :mf, :mp, :f, :ff]
+}
+
+test "an entering note opens six seconds early" {
+  expect not Piece.evensong.open_notes(479).has(note("A4"))
+  expect Piece.evensong.open_notes(480).has(note("A4"))
+  expect not Piece.evensong.chord_at(599).notes().has(note("A4"))
+}
+
+test "a piece has a full round of chords with the same parts" (piece: Piece) {
+  expect piece.chords().size == chords_per_round
+  expect piece.chords().all(chord => chord.parts.size == piece.chord_at(0).parts.size)
+}
+
+test "everyone can reach some note, and every note can be handed over" (piece: Piece) {
+  for chord in piece.chords() {
+    expect Member.all.all(member => chord.notes().any(pitch => member.can_reach(pitch)))
+    expect chord.notes().all(pitch => Member.all.count(member => member.can_reach(pitch)) >= 2)
+  }
+}
+
+test "open notes are at least a tone apart, which leaves room to drop on each" (piece: Piece) {
+  for tick in chord_ticks - 1..round_ticks by chord_ticks {
+    notes = piece.open_notes(tick).sorted()
+    for index in 1..notes.size { expect notes[index] - notes[index - 1] >= 2 }
+  }
+}
