@@ -13,7 +13,11 @@ pub fn Chord.new(name: Str, notes: Str, loudness: Loudness) -> Chord {
 }
 
 // The notes that the chord requires.
-pub fn Chord.notes(self) -> List<Pitch> { @parts.filter_map(part => part) }
+pub fn Chord.notes(self) -> List<Pitch> {
+  claim every pitch: Pitch { result.has(pitch) == @parts.has(some(pitch)) }
+
+  @parts.filter_map(part => part)
+}
 
 // Where the part on this pitch goes next. A pitch that no part carries on from stays as it is.
 pub fn Chord.lead(self, pitch: Pitch, next: Chord) -> Pitch {

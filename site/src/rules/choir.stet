@@ -1,0 +1,105 @@
+// The whole choir at one moment of a piece.
+import ./chord { Chord }
+import ./members { Member }
+import ./pieces { Piece, chord_ticks }
+import ./pitch { Pitch }
+import ./singer { Loudness, Singer }
+
+pub type Cue = breathe(Member) | cross(Member, Pitch)
+
+pub type Choir {
+  pub readonly piece: Piece,
+  pub readonly tick: Size = 0,
+  pub readonly singers: List<Singer>,
+}
+  claim @singers.size == 12
+  claim every seat in 0..12 { Int(@singers[seat].member) == seat }
+
+pub fn Choir.new(piece: Piece) -> Choir {
+  notes = piece.first_notes()
+  Choir { piece, singers: Member.all.map(member => Singer(member, notes[Int(member)])) }
+}
+
+pub fn Choir.singer(self, member: Member) -> read Singer { @singers[Int(member)] }
+
+pub fn Choir.chord(self) -> read Chord { @piece.chord_at(@tick) }
+
+pub fn Choir.next_chord(self) -> read Chord { @piece.chord_after(@tick) }
+
+pub fn Choir.loudness(self) -> Loudness { @piece.loudness_at(@tick) }
+
+// The notes that a member could take now, from the lowest up.
+pub fn Choir.choices(self, member: Member) -> List<Pitch> {
+  @piece.open_notes(@tick).filter(pitch => member.can_reach(pitch)).sorted()
+}
+
+pub fn Choir.voices_on(self, pitch: Pitch) -> Size { @singers.count(singer => singer.sings(pitch)) }
+
+// This goes by what a listener hears, and not by where the singers stand.
+spec fn is_heard(pitch: Pitch, singers: [Singer]) -> Bool {
+  any singer in singers { singer.sound() is :tone(sung, _) and sung == pitch }
+}
+
+pub fn Choir.missing_notes(self) -> List<Pitch> {
+  claim every pitch: Pitch {
+    result.has(pitch) == (@chord().notes().has(pitch) and not is_heard(pitch, @singers))
+  }
+
+  @chord().notes().filter(pitch => @voices_on(pitch) == 0)
+}
+
+pub fn Choir.is_whole(self) -> Bool {
+  claim result == every pitch in @chord().notes() { is_heard(pitch, @singers) }
+
+  @chord().notes().all(pitch => @voices_on(pitch) > 0)
+}
+
+// At a change, a singer follows their part. If it rests or leaves their range, they take the
+// nearest note that they can reach.
+pub fn Choir.next_note(self, member: Member, from: Pitch) -> Pitch {
+  aim = @chord().lead(from, @next_chord())
+  reachable = @next_chord().notes().filter(pitch => member.can_reach(pitch))
+  reachable.min_by(pitch => (pitch - aim).abs()) else panic("every chord has a note for everyone")
+}
+
+// The notes of the next chord that nobody will have, unless someone crosses first.
+pub fn Choir.unclaimed_notes(self) -> List<Pitch> {
+  claimed = @singers.map(singer => @next_note(singer.member, singer.pitch))
+  @next_chord().notes().filter(pitch => not claimed.has(pitch))
+}
+
+// Returns false if the cue can't be followed.
+pub fn Choir.follow(edit self, cue: Cue) -> Bool {
+  claim result or self == old self
+  claim @tick == old @tick and @piece == old @piece
+  claim every seat in 0..12 {
+    if @singers[seat].sound() == :gasp { (old @singers)[seat].sound() == :gasp }
+  }
+
+  match cue {
+    :breathe(member) => @singers[Int(member)].breathe()
+    :cross(member, pitch) => @choices(member).has(pitch) and @singers[Int(member)].cross_to(pitch)
+  }
+}
+
+// Lets one tick pass.
+pub fn Choir.advance(edit self) {
+  claim @tick == old @tick + 1 and @piece == old @piece
+
+  // Nobody drops out of the chord unasked without three seconds of warning, even at a change.
+  claim every seat in 0..12 {
+    if (old @singers)[seat].is_singing() and not @singers[seat].is_singing() {
+      (old @singers)[seat].warned_ticks >= 60
+    }
+  }
+
+  loudness = @loudness()
+  for edit singer in @singers { singer.advance(loudness) }
+  if (@tick + 1) % chord_ticks == 0 { @change_notes() }
+  @tick += 1
+}
+
+fn Choir.change_notes(edit self) {
+  notes = @singers.map(singer => @next_note(singer.member, singer.pitch))
+  for seat, edit singer in @singers { _ = singer.cross_to(notes[seat]) }
+}
