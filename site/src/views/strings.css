@@ -1,0 +1,26 @@
+.string { position: absolute; inset-inline: 0; color: var(--gold); pointer-events: none; transition: top 0.45s }
+.string::before { content: ""; position: absolute; inset: -1px 0 auto; border-top: 2px dashed }
+.sung::before { border-top: 1px solid; opacity: 0.7; box-shadow: 0 0 14px 2px #f5cf7d66 }
+.entering { color: #c4e4ff }
+.broken { color: var(--hole) }
+
+svg { position: absolute; top: -11px; width: 100%; height: 22px; visibility: hidden }
+.sung svg { visibility: visible }
+path { fill: none; stroke: currentColor; stroke-width: 1.5; vector-effect: non-scaling-stroke }
+
+.note, .coming { position: absolute; translate: 0 -50%; padding: 0 0.4em; border-radius: 1em; white-space: nowrap }
+.note { right: calc(100% + 0.2em); font: 700 1.1em / 1.2 var(--font-heading) }
+.coming { left: calc(100% + 0.3em); font-size: 0.9em; line-height: 1.4 }
+.broken .note { background: var(--hole); color: var(--night) }
+.unclaimed { background: var(--tired); color: var(--night); font-weight: 700 }
+.unclaimed small { color: inherit; font-size: 0.8em }
+
+@container stage (width < 800px) {
+  .unclaimed small { display: none }
+}
+
+@media (prefers-reduced-motion: no-preference) {
+  .sung svg { animation: vibrate ease-in-out infinite alternate; animation-play-state: var(--motion) }
+}
+
+@keyframes vibrate { to { scale: 1 -1 } }
