@@ -1,8 +1,9 @@
+import ./keys
 import ./session
 import ./views/stage { Stage }
 
 view Page() {
-  <main class="dark" class.moving={session.phase == :conducting}>
+  <main class="dark" class.moving={session.phase == :conducting} on.keydown={keys.press(event)}>
     <header>
       <h1>"The Unbroken Chord"</h1>
       match session.phase {

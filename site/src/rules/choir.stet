@@ -33,6 +33,18 @@ pub fn Choir.choices(self, member: Member) -> List<Pitch> {
   @piece.open_notes(@tick).filter(pitch => member.can_reach(pitch)).sorted()
 }
 
+// The cue that moves a member to the next note above or below theirs, if they can reach one.
+pub fn Choir.step(self, member: Member, is_up: Bool) -> Cue? {
+  (choices, from) = (@choices(member), @singer(member).pitch)
+  to = if is_up {
+    choices.first_where(pitch => pitch > from)
+  } else {
+    choices.last_where(pitch => pitch < from)
+  }
+
+  Cue.cross(member, try to)
+}
+
 pub fn Choir.voices_on(self, pitch: Pitch) -> Size { @singers.count(singer => singer.sings(pitch)) }
 
 // This goes by what a listener hears, and not by where the singers stand.

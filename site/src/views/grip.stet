@@ -1,0 +1,33 @@
+// A singer who's being dragged. They go on singing their own note until they're let go.
+import ../rules/choir { Choir, Cue }
+import ../rules/members { Member }
+import ../rules/pitch { Pitch }
+
+// `aim` is the height that they've been pulled to, which may be between notes or out of range.
+pub data Grip { member: Member, from: Pitch, aim: F64, has_strayed: Bool = false }
+
+pub fn Grip.new(member: Member, from: Pitch) -> Grip { Grip { member, from, aim: F64(from) } }
+
+pub fn Grip.pull(edit self, semitones: F64) {
+  @aim = F64(@from) + semitones
+  if semitones.abs() > 0.8 { @has_strayed = true }
+}
+
+pub fn Grip.target(self, choir: Choir) -> Pitch {
+  choir.piece.open_notes(choir.tick).min_by(pitch => (F64(pitch) - @aim).abs()) else @from
+}
+
+// A hurried click often slides a little, and is still meant as a breath.
+pub fn Grip.cue(self, choir: Choir) -> Cue {
+  if @has_strayed { :cross(@member, @target(choir)) } else { :breathe(@member) }
+}
+
+// Where to draw them, which is never off their rail.
+pub fn Grip.height(self) -> F64 { @aim.clamp(F64(@member.lowest), F64(@member.highest)) }
+
+pub fn Grip.caption(self, choir: Choir) -> Str {
+  target = @target(choir)
+  if target > @member.highest { return "Too high" }
+  if target < @member.lowest { return "Too low" }
+  @member.title
+}

@@ -1,0 +1,89 @@
+import test_tabs { BrowserTab, css, wait }
+import ../helpers { conduct, singer }
+
+with test_tabs
+
+// A point on the risers that's this many semitones above a singer's middle.
+fn above(tab: BrowserTab, member: Member, semitones: F64) -> (F64, F64) {
+  (risers, box) = (tab.bounding_box(css("#risers")), tab.bounding_box(singer(member)))
+  y = box.y + box.height / 2.0 - semitones * risers.height / 41.0
+  (box.x + box.width / 2.0 - risers.x, y - risers.y)
+}
+
+fn pull(tab: BrowserTab, member: Member, path: [F64]) {
+  points = path.map(semitones => above(tab, member, semitones))
+  tab.hover(singer(member))
+  tab.pointer_down()
+  for (x, y) in points { tab.point_at(css("#risers"), x, y) }
+}
+
+test "a dragged singer covers a neighbor, and doesn't take a breath" {
+  tab = conduct()
+  pull(tab, :boris, [-6.0])
+  expect tab.name_of(singer(:boris)) == "Boris, C3, easy"
+  tab.pointer_up()
+  expect tab.name_of(singer(:boris)) == "Boris, F2, easy"
+  tab.click(singer(:abe))
+  expect tab.name_of(singer(:abe)) == "Abe, F2, breathing"
+  expect tab.count(css(".broken")) == 0
+}
+
+test "a note that's out of range says so, and is refused" {
+  tab = conduct()
+  pull(tab, :caleb, [-7.0])
+  expect tab.is_visible("Too low")
+  tab.pointer_up()
+  expect tab.name_of(singer(:caleb)) == "Caleb, C3, easy" and not tab.is_visible("Too low")
+}
+
+test "a click that slides is a breath, but a drag that comes back is nothing" {
+  tab = conduct()
+  pull(tab, :hana, [0.6])
+  tab.pointer_up()
+  pull(tab, :ines, [7.0, 0.0])
+  tab.pointer_up()
+  expect tab.name_of(singer(:hana)) == "Hana, F4, breathing"
+  expect tab.name_of(singer(:ines)) == "Ines, F4, easy"
+}
+
+test "Escape or a pause calls off a drag" {
+  tab = conduct()
+  pull(tab, :june, [7.0])
+  expect tab.count(css(".held")) == 1
+  for key in each("escape", "p p").split(' ') { tab.press(key) }
+  tab.pointer_up()
+  expect tab.name_of(singer(:june)) == "June, F4, easy" and tab.count(css(".held")) == 0
+}
+
+test "a finger drags and taps, and an interrupted touch does nothing" {
+  tab = conduct()
+  for member in [Member.ines, Member.june] {
+    ((x, from), (_, to)) = (above(tab, member, 0.0), above(tab, member, 7.0))
+    tab.finger_down(css("#risers"), x, from)
+    tab.finger_move(css("#risers"), x, to)
+    if member == :ines { tab.cancel_touch() } else { tab.finger_up() }
+  }
+
+  tab.tap(singer(:kira))
+  expect tab.name_of(singer(:ines)) == "Ines, F4, easy"
+  expect tab.name_of(singer(:june)) == "June, C5, easy"
+  expect tab.name_of(singer(:kira)) == "Kira, C5, breathing"
+}
+
+test "the keys pick, move and rest a singer" {
+  tab = conduct()
+  for key in ["shift+c", "left", "down", "down", "a", "right", "up"] { tab.press(key) }
+  expect tab.name_of(singer(:abe)) == "Abe, F2, breathing"
+  expect tab.name_of(singer(:boris)) == "Boris, F2, easy"
+  expect tab.name_of(singer(:caleb)) == "Caleb, A3, easy"
+}
+
+test "a singer's mouth is on their string, and their rail ends where their range does" {
+  tab = conduct()
+  wait(1s)
+  strings = tab.bounding_boxes(css(".string .note")).map(box => box.y + box.height / 2.0)
+  mouth = tab.bounding_box(css("#singer-ines .mouth"))
+  rail = tab.bounding_box(css(".column:has(#singer-ines) .rail"))
+  expect (mouth.y + mouth.height / 2.0 - strings[3]).abs() < 3.0
+  expect (rail.y + rail.height - strings[2]).abs() < 3.0
+}
