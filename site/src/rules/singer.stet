@@ -34,6 +34,17 @@ pub type Activity = singing | breathing(TicksLeft) | gasping(TicksLeft)
 // What a listener hears from one singer. The more strain, the breathier and flatter the tone.
 pub type Sound = tone(pitch: Pitch, strain: Strain) | breath | gasp
 
+pub type Mood = easy | tired | breathing | gasping
+
+pub fn Sound.mood(self) -> Mood {
+  match self {
+    :tone(_, 0) => :easy
+    :tone(_, _) => :tired
+    :breath => :breathing
+    :gasp => :gasping
+  }
+}
+
 // While they breathe in, `pitch` is the note that they'll come back on. `warned_ticks` is how long
 // they've been sounding tired without a break.
 pub type Singer {

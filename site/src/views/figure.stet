@@ -1,6 +1,6 @@
 // A drawing of one singer, whose robe is as full as their lungs.
 import ../rules/members { Member }
-import ../rules/singer { Singer, full_air }
+import ../rules/singer { Mood, Singer, full_air }
 
 const robe = "M30 31C18 31 13 36 11 46L6 73Q30 79 54 73L49 46C47 36 42 31 30 31Z"
 const hem = 76.0
@@ -30,22 +30,11 @@ table looks(member: Member) -> (Cut, Literal, Literal) {
   :lucia => (:long, "#5c3a2a", "#dba97c")
 }
 
-pub type Mood = easy | tired | breathing | gasping
-
-pub fn mood(singer: Singer) -> Mood {
-  match singer.sound() {
-    :tone(_, 0) => :easy
-    :tone(_, _) => :tired
-    :breath => :breathing
-    :gasp => :gasping
-  }
-}
-
 pub view Figure(singer: Singer) {
   (cut, hair, skin) = looks(singer.member)
   level = (robe_height * F64(singer.air) / F64(full_air)).round_to(1)
 
-  <svg class="figure mood-{mood(singer).name}" viewBox="0 0 60 78" aria-hidden="true">
+  <svg class="figure mood-{singer.sound().mood().name}" viewBox="0 0 60 78" aria-hidden="true">
     <circle class="halo" cx="30" cy="19" r="23"/>
     <path class="hair" d={cut.back} fill={hair}/>
     <clipPath id="robe-{Int(singer.member)}"><path d={robe}/></clipPath>
@@ -60,7 +49,7 @@ pub view Figure(singer: Singer) {
     <path class="collar" d="M19 33L30 43L41 33L30 31Z"/>
     <circle cx="30" cy="19" r="15" fill={skin}/>
     <path d={cut.front} fill={hair}/>
-    <Face mood={mood(singer)}/>
+    <Face mood={singer.sound().mood()}/>
   </svg>
 }
 

@@ -4,7 +4,7 @@ import extra/sortable/dragging
 import ../rules/choir { Choir, Cue }
 import ../rules/members { Member }
 import ../rules/pitch { note_name }
-import ./figure { Figure, mood }
+import ./figure { Figure }
 import ./grip { Grip }
 import ./layout { depth, exact_depth, semitones_in }
 import ./rose { Rose }
@@ -97,7 +97,7 @@ view Column(choir: Choir, member: Member, takes_cues: Bool, on.cue: Cue) {
       id="singer-{member.name}"
       class="plain singer"
       disabled={not takes_cues}
-      aria-label="{member.title}, {note_name(@singer.pitch)}, {mood(@singer).name}"
+      aria-label="{member.title}, {note_name(@singer.pitch)}, {@singer.sound().mood().name}"
       style.top="{exact_depth(@grip?.height() else F64(@singer.pitch))}%"
       on.click={click(event)}
       on.pointerdown={press(event)}

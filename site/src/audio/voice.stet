@@ -1,0 +1,113 @@
+// Turns what a singer is doing into the posture of their throat, from one moment to the next.
+import math { pi, tau }
+import ../rules/members { Member }
+import ../rules/pitch { hertz }
+import ../rules/singer { Loudness, Sound, breath_ticks }
+import ../rules/ticks { ticks_per_second }
+import ./signals { ease }
+import ./throat { Posture, Throat }
+
+// How far a voice has sagged when it gives out, in semitones.
+const deepest_sag = 0.65
+const pant_seconds = 0.8
+const breath_seconds = F64(breath_ticks) / F64(ticks_per_second)
+
+// `age` is the seconds since the voice began to sing, tire, breathe or gasp. The fields after it
+// trail what the rules say, so that nothing jumps.
+pub type Voice {
+  member: Member,
+  rate: F64,
+  throat: Throat,
+  sound: Sound? = none,
+  clock: F64 = 0.0,
+  age: F64 = 0.0,
+  pitch: F64 = 60.0,
+  strain: F64 = 0.0,
+  tone: F64 = 0.0,
+  air: F64 = 0.0,
+  force: F64 = 0.0,
+}
+
+pub fn Voice.new(member: Member, rate: F64) -> Voice {
+  seed = u32(Int(member) + 1) *% 2_654_435_761
+  Voice { member, rate, throat: Throat(rate, 0.95 + 0.022 * F64(Int(member)), seed) }
+}
+
+pub fn Voice.make(edit self, sound: Sound?) {
+  if sound?.mood() != @sound?.mood() { @age = 0.0 }
+  if sound is some(:tone(pitch, _)) and @sound is not some(:tone(_, _)) { @pitch = F64(pitch) }
+  @sound = sound
+}
+
+// Adds the voice to a few milliseconds of stereo samples, from where its singer stands.
+pub fn Voice.add_to(edit self, edit block: [F32], loudness: Loudness) {
+  frames = block.size / 2
+  @glide(F64(frames) / @rate, loudness)
+  @throat.shape(@posture(), frames)
+  angle = (0.12 + 0.76 * F64(Int(@member)) / 11.0) * pi / 2.0
+  (left, right) = (angle.cos(), angle.sin())
+  for frame in 0..frames {
+    sample = @throat.next()
+    block[2 * frame] += F32(sample * left)
+    block[2 * frame + 1] += F32(sample * right)
+  }
+}
+
+fn Voice.glide(edit self, elapsed: F64, loudness: Loudness) {
+  @clock += elapsed
+  @age += elapsed
+  @force = ease(@force, F64(Int(loudness)) / F64(Int(Loudness.ff)), elapsed, 0.6)
+  @air = ease(@air, @airflow(), elapsed, 0.02)
+  if @sound is some(:tone(pitch, strain)) {
+    @pitch = ease(@pitch, F64(pitch), elapsed, 0.05 + 0.04 * @quirk())
+    @strain = ease(@strain, F64(strain) / 100.0, elapsed, 0.08)
+    @tone = ease(@tone, 1.0, elapsed, 0.07)
+  } else {
+    @strain = ease(@strain, 0.0, elapsed, 0.3)
+    @tone = ease(@tone, 0.0, elapsed, 0.04)
+  }
+}
+
+fn Voice.airflow(self) -> F64 {
+  match @sound else return 0.0 {
+    :tone(_, _) => 0.015 + 0.7 * @strain + 0.9 * @falter()
+    :breath => 0.3 * swell(@age, breath_seconds)
+    :gasp => 2.0 * swell(@age, 0.45) + 1.3 * swell(@age.floor_mod(pant_seconds), 0.6) / (1.0 + @age)
+  }
+}
+
+// A voice catches for a moment as it tires, which draws the ear to it.
+fn Voice.falter(self) -> F64 {
+  if @sound?.mood() == some(:tired) { swell(@age, 0.35) } else { 0.0 }
+}
+
+fn Voice.posture(self) -> Posture {
+  vibrato = @wobble(4.7 + 1.1 * @quirk()) * (0.08 + 0.08 * @force + 0.1 * @strain)
+  drift = 0.03 * @wobble(0.17 + 0.2 * @quirk())
+  sag = deepest_sag * @strain + 0.7 * @falter()
+  tremor = 1.0 + 0.35 * @strain * @wobble(7.0 + @quirk())
+  volume = 0.6 + 0.4 * @force
+  Posture {
+    frequency: hertz(@pitch + vibrato + drift - sag),
+    tone: @tone * tremor * volume,
+    air: @air * volume,
+    hiss: match @sound {
+      some(:breath) => 1100.0 + 350.0 * min(@age, breath_seconds)
+      some(:gasp) => 1000.0 + 2000.0 * @age.floor_mod(pant_seconds)
+      else => 3000.0
+    },
+    openness: @force,
+  }
+}
+
+fn Voice.wobble(self, frequency: F64) -> F64 {
+  (tau * (@clock * frequency + @quirk()).floor_mod(1.0)).sin()
+}
+
+// A number from 0 to 1 that's unlike a neighbor's, so that no two voices move together.
+fn Voice.quirk(self) -> F64 { F64(Int(@member) * 5 % 12) / 12.0 }
+
+// Rises from 0 to 1 and falls back over `length`, and then stays at 0.
+fn swell(age: F64, length: F64) -> F64 {
+  if age < length { (pi * age / length).sin() } else { 0.0 }
+}
