@@ -23,11 +23,11 @@
 html, body, main.dark { background: var(--night) }
 
 main {
-  display: grid;
-  grid-template: auto 1fr / minmax(0, 1fr);
+  display: flex;
+  flex-direction: column;
   gap: 10px;
   max-width: 1500px;
-  min-height: 100dvh;
+  height: max(100dvh, 480px);
   margin: auto;
   padding: 12px clamp(6px, 2vw, 24px) 16px;
 }

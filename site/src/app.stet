@@ -1,6 +1,9 @@
+import ./audio/speakers { BrowserSpeakers, Speakers }
 import ./keys
 import ./session
 import ./views/stage { Stage }
+
+with Speakers = BrowserSpeakers {}
 
 view Page() {
   <main class="dark" class.moving={session.phase == :conducting} on.keydown={keys.press(event)}>
@@ -12,6 +15,11 @@ view Page() {
         :paused => <button on.click={session.resume()}>"Resume"</button>
       }
     </header>
+    if speakers.is_unavailable {
+      <p class="alert warning" role="alert">
+        "This browser won't play the choir here, so watch the robes for a warning. Sound needs https."
+      </p>
+    }
     <Stage
       choir={session.choir}
       takes_cues={session.phase == :conducting}

@@ -1,7 +1,7 @@
 import test_tabs { css, wait }
-import ./helpers { conduct, singer }
+import ./helpers { FakeSpeakers, conduct, heard, singer }
 
-with test_tabs
+with test_tabs, Speakers = FakeSpeakers {}
 
 test "a click grants a breath, which fills the robe" {
   tab = conduct()
@@ -20,15 +20,18 @@ test "a lone singer's breath breaks their string" {
   expect tab.count(css(".petal.lit")) == 3
   tab.click(singer(:abe))
   expect tab.texts(css(".string.broken")) == ["F2"]
+  expect heard().has_hole and heard().sounds[..2] == [:breath, :tone(48, 0)]
 }
 
 // Hana begins with 57,600 and spends 170 a tick, and then 165 on the E.
-test "a singer who's left alone looks tired, and then gasps" {
+test "a singer who's left alone looks and sounds tired, and then gasps" {
   tab = conduct()
   wait(8.5s)
   expect tab.name_of(singer(:hana)) == "Hana, F4, tired"
+  expect heard().sounds[7] is :tone(65, 40..=45)
   wait(9s)
   expect tab.name_of(singer(:hana)) == "Hana, E4, gasping"
+  expect heard().sounds[7] == :gasp
 }
 
 test "a change is announced beside its string" {
@@ -45,7 +48,7 @@ test "leaving the tab pauses the choir, which takes no cues until it's resumed" 
   tab.hide()
   tab.show()
   wait(30s)
-  expect tab.is_disabled(singer(:hana))
+  expect tab.is_disabled(singer(:hana)) and heard().sounds.is_empty()
   tab.click("Resume")
   expect tab.is_enabled(singer(:hana)) and tab.name_of(singer(:hana)) == "Hana, F4, easy"
 }

@@ -1,4 +1,6 @@
 // The performance that's being conducted.
+import ./audio/speakers { Speakers }
+import ./audio/synth { Hearing }
 import ./rules/choir { Choir, Cue }
 import ./rules/ticks { ticks_per_second }
 
@@ -12,13 +14,19 @@ pub type Phase = choosing | conducting | paused
 pub var phase = Phase.choosing
 pub var choir = Choir(:evensong)
 
-pub fn begin() { @phase = :conducting }
+live hearing = if @phase == :conducting { Hearing(@choir) } else { Hearing {} }
+
+pub fn begin() {
+  Speakers.wake()
+  @phase = :conducting
+}
 
 pub fn pause() {
   if @phase == :conducting { @phase = :paused }
 }
 
 pub fn resume() {
+  Speakers.wake()
   if @phase == :paused { @phase = :conducting }
 }
 
@@ -39,6 +47,12 @@ task keep_time {
       @choir.advance()
     }
   }
+}
+
+task sing {
+  restart on @hearing
+
+  Speakers.play(@hearing)
 }
 
 task pause_when_hidden {

@@ -10,7 +10,9 @@ pub fn record(seconds: F64, fill: fn(edit [F32])) -> List<F64> {
   while F64(samples.size) < seconds * rate {
     var block = List.filled(256, F32(0.0))
     fill(edit block)
-    for frame in 0..128 { samples.push(F64(block[2 * frame] + block[2 * frame + 1]) / 2.0) }
+    for frame in 0..128 {
+      samples.push(F64(block[2 * frame] + block[2 * frame + 1]) / 2.0)
+    }
   }
 
   samples

@@ -36,7 +36,13 @@ pub fn Noise.next(edit self) -> F64 {
 }
 
 // A band-pass filter. It's of the state-variable kind, which stays stable while it's retuned.
-pub data Resonator { slope: F64 = 0.0, damping: F64 = 0.0, scale: F64 = 0.0, band: F64 = 0.0, low: F64 = 0.0 }
+pub data Resonator {
+  slope: F64 = 0.0,
+  damping: F64 = 0.0,
+  scale: F64 = 0.0,
+  band: F64 = 0.0,
+  low: F64 = 0.0,
+}
 
 pub fn Resonator.tune(edit self, center: F64, width: F64, rate: F64) {
   @slope = (pi * min(center / rate, 0.45)).tan()

@@ -1,4 +1,5 @@
-// Makes one voice's samples. A buzz passes through three resonances, which form a vowel, and some air is mixed in.
+// Makes one voice's samples. A buzz passes through three resonances, which form a vowel, and some
+// air is mixed in.
 import ./signals { Noise, Resonator, sawtooth }
 
 // `openness` runs from "oo" at 0 to "ah" at 1. `hiss` is the center of the air's noise, in hertz.

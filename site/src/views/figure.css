@@ -20,8 +20,6 @@
 
 @media (prefers-reduced-motion: no-preference) {
   .mood-tired { animation: tremble 0.16s infinite alternate }
-  .draft { animation: draw-in 0.4s linear infinite }
 }
 
 @keyframes tremble { from { rotate: -1.5deg } to { rotate: 1.5deg } }
-@keyframes draw-in { to { stroke-dashoffset: -12 } }

@@ -1,7 +1,8 @@
 .stage {
   container: stage / size;
   position: relative;
-  height: 100%;
+  flex: 1;
+  min-height: 300px;
   overflow: hidden;
   border: 1px solid var(--edge);
   border-radius: 16px;

@@ -1,0 +1,64 @@
+// The sound of the whole choir in its hall.
+import math { tau }
+import ../rules/choir { Choir }
+import ../rules/members { Member }
+import ../rules/singer { Loudness, Sound }
+import ./hall { Hall }
+import ./voice { Voice }
+
+const master_volume = 0.17
+const knock_seconds = 0.3
+
+// All that there is to hear at one moment. With no sounds, it's silence.
+pub data Hearing { sounds: List<Sound> = [], loudness: Loudness = :p, has_hole: Bool = false }
+
+pub fn Hearing.new(choir: Choir) -> Hearing {
+  Hearing {
+    sounds: choir.singers.map(singer => singer.sound()),
+    loudness: choir.loudness(),
+    has_hole: not choir.is_whole(),
+  }
+}
+
+pub type Synth {
+  rate: F64,
+  voices: List<Voice>,
+  hall: Hall,
+  hearing: Hearing = Hearing {},
+  knock_age: F64 = knock_seconds,
+}
+
+pub fn Synth.new(rate: F64) -> Synth {
+  Synth { rate, voices: Member.all.map(member => Voice(member, rate)), hall: Hall(rate) }
+}
+
+pub fn Synth.play(edit self, hearing: Hearing) {
+  for seat, edit voice in @voices { voice.make(hearing.sounds.get(seat)) }
+  if hearing.has_hole and not @hearing.has_hole { @knock_age = 0.0 }
+  @hearing = hearing
+}
+
+// Fills a silent block with stereo samples, left and right in turn.
+pub fn Synth.fill(edit self, edit block: [F32]) {
+  for edit voice in @voices { voice.add_to(edit block, @hearing.loudness) }
+  @add_knock(edit block)
+  @hall.add_to(edit block)
+  for edit sample in block { sample = F32(soften(F64(sample) * master_volume)) }
+}
+
+// A wooden knock marks the moment that a hole opens.
+fn Synth.add_knock(edit self, edit block: [F32]) {
+  for frame in 0..block.size / 2 {
+    if @knock_age >= knock_seconds { return }
+    wood = (tau * 185.0 * @knock_age).sin() + 0.6 * (tau * 830.0 * @knock_age).sin()
+    sample = F32(2.0 * wood * (-35.0 * @knock_age).exp())
+    block[2 * frame] += sample
+    block[2 * frame + 1] += sample
+    @knock_age += 1.0 / @rate
+  }
+}
+
+// Rounds off a peak that would clip, and leaves a quiet sample nearly as it is.
+fn soften(sample: F64) -> F64 {
+  sample / (1.0 + sample * sample * sample * sample).sqrt().sqrt()
+}
