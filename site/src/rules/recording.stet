@@ -1,0 +1,112 @@
+// A performance from its first tick, with what's needed to judge it and to hear it again.
+import ./choir { Choir, Cue }
+import ./holes { Hole, is_marked, mark_holes }
+import ./pieces { Piece }
+import ./pitch { Pitch }
+import ./singer { Singer }
+import ./ticks { ticks_per_second }
+
+// The chord falls apart once it has been broken for this long in all.
+pub const grace_ticks = 10 * ticks_per_second
+const ticks_between_bookmarks = 100
+
+pub data TimedCue { tick: Size, cue: Cue }
+
+// A time for which one note was held by the same number of voices.
+pub data Stretch { pitch: Pitch, from: Int, to: Int, voices: Int, is_strained: Bool }
+
+// `choir` is at the latest tick, and `before` has its singers at the one before. The bookmarks are
+// earlier choirs, which save a replay from starting at the top each time.
+pub type Recording {
+  pub readonly choir: Choir,
+  pub readonly cues: List<TimedCue> = [],
+  pub readonly holes: List<Hole> = [],
+  pub readonly stretches: List<Stretch> = [],
+  pub readonly broken_ticks: Int = 0,
+  pub readonly unbroken_ticks: Int = 0,
+  pub readonly longest_unbroken: Int = 0,
+  pub readonly gasps: Int = 0,
+  before: List<Singer>,
+  bookmarks: List<Choir>,
+}
+
+pub fn Recording.new(piece: Piece) -> Recording {
+  choir = Choir(piece)
+  Recording { choir, before: choir.singers, bookmarks: [choir] }
+}
+
+pub fn Recording.length(self) -> Size { @choir.tick }
+
+pub fn Recording.has_fallen_apart(self) -> Bool { @broken_ticks >= grace_ticks }
+
+// This rounds down, so that only a performance with no holes gets 100.
+pub fn Recording.percent_whole(self) -> Int {
+  if @length() == 0 { 100 } else { (@length() - @broken_ticks) * 100 / @length() }
+}
+
+// Returns false if the choir can't follow the cue, which then isn't recorded.
+pub fn Recording.give(edit self, cue: Cue) -> Bool {
+  if not @choir.follow(cue) { return false }
+  @cues.push(TimedCue { tick: @choir.tick, cue })
+  true
+}
+
+// Records what's being sung, and lets one tick pass.
+pub fn Recording.advance(edit self) {
+  spec was_whole = old @choir.is_whole()
+  claim @broken_ticks == old @broken_ticks + (if was_whole { 0 } else { 1 })
+  claim @unbroken_ticks == if was_whole { old @unbroken_ticks + 1 } else { 0 }
+  claim @longest_unbroken == max(old @longest_unbroken, @unbroken_ticks)
+  claim every pitch: Pitch, tick: Int {
+    is_marked(@holes, pitch, tick)
+      == (is_marked(old @holes, pitch, tick)
+        or (tick == old @length() and (old @choir).missing_notes().has(pitch)))
+  }
+
+  if @choir.is_whole() {
+    @unbroken_ticks += 1
+  } else {
+    @unbroken_ticks = 0
+    @broken_ticks += 1
+  }
+
+  @longest_unbroken = max(@longest_unbroken, @unbroken_ticks)
+  mark_holes(edit @holes, @choir, @before)
+  for pitch in @choir.piece.open_notes(@choir.tick) { trace_note(edit @stretches, @choir, pitch) }
+
+  @before = @choir.singers
+  @choir.advance()
+  @gasps += @before.count(
+    singer => singer.is_singing() and not @choir.singer(singer.member).is_singing()
+  )
+  if @choir.tick % ticks_between_bookmarks == 0 { @bookmarks.push(@choir) }
+}
+
+fn trace_note(edit stretches: List<Stretch>, choir: Choir, pitch: Pitch) {
+  voices = choir.voices_on(pitch)
+  if voices == 0 { return }
+  is_strained = choir.singers.any(singer => singer.pitch == pitch and singer.is_tired())
+  if edit stretches.last_where(stretch => stretch.pitch == pitch) is some(last)
+      and (last.to, last.voices, last.is_strained) == (choir.tick, voices, is_strained) {
+    last.to += 1
+    return
+  }
+
+  stretches.push(Stretch { pitch, from: choir.tick, to: choir.tick + 1, voices, is_strained })
+}
+
+// The choir as it sounded at an earlier tick, after that tick's cues.
+pub fn Recording.choir_at(self, tick: Size) -> Choir {
+  require tick <= @length()
+
+  var choir = @bookmarks[tick / ticks_between_bookmarks]
+  first = @cues.partition_point(given => given.tick < choir.tick)
+  for given in @cues[first..] {
+    if given.tick > tick { break }
+    while choir.tick < given.tick { choir.advance() }
+    _ = choir.follow(given.cue)
+  }
+
+  while choir.tick < tick { choir.advance() }
+  choir
+}

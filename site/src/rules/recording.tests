@@ -1,0 +1,64 @@
+import ./members { Member }
+import ./pitch { note }
+
+fn Recording.run_to(edit self, tick: Int) {
+  while @length() < tick { @advance() }
+}
+
+test "each hole has its note, its time and its cause" {
+  var recording = Recording(:evensong)
+  recording.run_to(10)
+  expect recording.give(:breathe(:abe))
+  recording.run_to(100)
+  expect recording.give(:cross(:abe, note("C3")))
+  recording.run_to(105)
+  expect recording.give(:cross(:boris, note("F2")))
+  recording.run_to(120)
+  expect recording.holes == [
+    Hole { pitch: 41, from: 10, to: 50, cause: :breath(:abe) },
+    Hole { pitch: 41, from: 100, to: 105, cause: :crossing(:abe) },
+  ]
+  expect (recording.broken_ticks, recording.unbroken_ticks, recording.longest_unbroken)
+    == (45, 15, 50)
+  expect recording.percent_whole() == 62
+}
+
+test "two holes at once are both marked, but their time counts once" {
+  var recording = Recording(:evensong)
+  for member in [Member.abe, Member.kira, Member.lucia] { expect recording.give(:breathe(member)) }
+  recording.run_to(60)
+  expect recording.holes.map(hole => hole.pitch) == [41, 72] and recording.broken_ticks == 40
+}
+
+test "with no conductor, every piece falls apart in its first round" {
+  var recording = Recording(each(Piece.evensong, Piece.aurora, Piece.vault))
+  recording.run_to(1600)
+  expect recording.has_fallen_apart()
+  expect recording.holes.any(hole => hole.cause == :change)
+  expect recording.holes.any(hole => hole.cause is :gasp(_))
+}
+
+type Pause = Int where 0 <= it <= 110
+
+test "a replay is the performance over again, at every tick" (
+  piece: Piece,
+  steps: List<(Member, u8?, Pause)>,
+) {
+  var recording = Recording(piece), heard = List<Choir>()
+  for (member, choice, pause) in steps + [(Member.abe, none, 110), (Member.june, some(0), 110)] {
+    notes = recording.choir.choices(member)
+    _ = recording.give(
+      if choice is some(index) {
+        :cross(member, notes[index % notes.size])
+      } else {
+        :breathe(member)
+      }
+    )
+    for _ in 0..pause {
+      heard.push(recording.choir)
+      recording.advance()
+    }
+  }
+
+  for tick, choir in heard { expect recording.choir_at(tick) == choir }
+}
