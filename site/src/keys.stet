@@ -24,6 +24,6 @@ pub fn press(event: KeyEvent) {
   match @listener.press(event, commands()) else return {
     :breathe(member) => session.give(:breathe(member))
     :pick(member) => stage.pick(Int(member))
-    :toggle_pause => if session.phase == :paused { session.resume() } else { session.pause() }
+    :toggle_pause => session.toggle_pause()
   }
 }

@@ -17,15 +17,18 @@ pub spec fn is_marked(holes: [Hole], pitch: Pitch, tick: Int) -> Bool {
 pub fn mark_holes(edit holes: List<Hole>, choir: Choir, before: [Singer]) {
   claim every pitch: Pitch, tick: Int {
     is_marked(holes, pitch, tick)
-      == (is_marked(old holes, pitch, tick) or (tick == choir.tick and choir.missing_notes().has(pitch)))
+      == (is_marked(old holes, pitch, tick)
+        or (tick == choir.tick and choir.missing_notes().has(pitch)))
   }
 
   missing = choir.missing_notes()
   for done, note in missing {
     invariant every pitch: Pitch, tick: Int {
       is_marked(holes, pitch, tick)
-        == (is_marked(old holes, pitch, tick) or (tick == choir.tick and missing[..done].has(pitch)))
+        == (is_marked(old holes, pitch, tick)
+          or (tick == choir.tick and missing[..done].has(pitch)))
     }
+
     mark(edit holes, note, choir.tick, find_cause(note, choir, before))
   }
 }
@@ -33,7 +36,8 @@ pub fn mark_holes(edit holes: List<Hole>, choir: Choir, before: [Singer]) {
 // A hole that's already open grows longer, and keeps its first cause.
 fn mark(edit holes: List<Hole>, note: Pitch, now: Size, cause: Cause) {
   claim every pitch: Pitch, tick: Int {
-    is_marked(holes, pitch, tick) == (is_marked(old holes, pitch, tick) or (tick == now and pitch == note))
+    is_marked(holes, pitch, tick)
+      == (is_marked(old holes, pitch, tick) or (tick == now and pitch == note))
   }
 
   if holes.find_last_where(hole => hole.pitch == note and hole.to == now) is some(open) {

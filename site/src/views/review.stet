@@ -1,0 +1,69 @@
+// The end of a performance: how it went, and the whole of it to hear again.
+import icons { Icon }
+import ../rules/pieces { round_ticks }
+import ../rules/recording { Recording }
+import ../rules/ticks { clock_text }
+import ../session
+import ./stage { Stage }
+import ./timeline { Timeline }
+
+pub view Review() {
+  <Verdict performance={session.performance}/>
+  <Timeline
+    performance={session.performance}
+    playhead={session.playhead}
+    on.seek={session.seek(value)}
+  />
+  <Transport/>
+  <div class="encore">
+    <Stage choir={session.on_stage} takes_cues={false} on.cue={}/>
+  </div>
+}
+
+fn headline(performance: Recording) -> Text {
+  if performance.has_fallen_apart() { return "The chord fell apart" }
+  if not performance.holes.is_empty() {
+    return "Held, with {performance.holes.size.with_noun("hole", "holes")}"
+  }
+
+  if performance.length() < round_ticks { return "Whole, as far as it went" }
+  if performance.gasps == 0 { "Unbroken, without a gasp" } else { "Unbroken" }
+}
+
+view Verdict(performance: Recording) {
+  <div class="verdict">
+    <hgroup role="status">
+      <h2>{headline(performance)}</h2>
+      <p>"{performance.choir.piece.title}, {clock_text(performance.length())}"</p>
+    </hgroup>
+    <dl class="figures">
+      <div><dt>"Longest unbroken"</dt><dd>{clock_text(performance.longest_unbroken)}</dd></div>
+      <div><dt>"Whole"</dt><dd>"{performance.percent_whole()}%"</dd></div>
+      <div><dt>"Holes"</dt><dd>"{performance.holes.size}"</dd></div>
+      <div><dt>"Gasps"</dt><dd>"{performance.gasps}"</dd></div>
+    </dl>
+    <div class="row">
+      <button on.click={session.begin()}><Icon name={icons.rotate_ccw}/>"Conduct again"</button>
+    </div>
+  </div>
+}
+
+view Transport() {
+  <div class="transport">
+    <button class="primary" autofocus on.click={session.toggle_pause()}>
+      if session.is_sounding {
+        <Icon name={icons.pause}/>"Pause"
+      } else {
+        <Icon name={icons.play}/>"Hear it again"
+      }
+    </button>
+    <span id="place">
+      "{clock_text(session.playhead)} / {clock_text(session.performance.length())}"
+    </span>
+    <ul class="legend" aria-label="The timeline's colors">
+      <li>"Sung"</li>
+      <li class="strained">"A tired voice"</li>
+      <li class="missing">"A hole"</li>
+    </ul>
+  </div>
+}

@@ -1,0 +1,90 @@
+import test_tabs { BrowserTab, css, wait }
+import ../audio/speakers { Speakers }
+import ../audio/synth { Hearing }
+import ../helpers { FakeSpeakers, conduct, heard, singer }
+
+with test_tabs, Speakers = FakeSpeakers {}
+
+// Twelve seconds of Evensong. Abe, who's alone on his note, breathes from 0:03 to 0:05.
+fn perform() -> BrowserTab {
+  tab = conduct()
+  wait(3s)
+  tab.press("a")
+  wait(9s)
+  tab.click("Finish")
+  tab
+}
+
+fn all_heard() -> List<Hearing> {
+  Speakers.play.calls
+    .map(call => call.args.hearing)
+    .filter(hearing => not hearing.sounds.is_empty())
+}
+
+fn shape_of(tab: BrowserTab, selector: Str) -> List<Text> {
+  ["x", "width", "y", "height"].map(name => tab.attribute(css(selector), name) else "")
+}
+
+test "the review gives the figures, and draws the hole where it was" {
+  tab = perform()
+  expect tab.texts(css("hgroup > *")) == ["Held, with 1 hole", "Evensong, 0:12"]
+  expect tab.texts(css(".figures dd")) == ["0:07", "83%", "1", "0"]
+  expect tab.texts(css(".headings span")) == ["F", "Fmaj7"]
+  expect shape_of(tab, "rect.hole") == ["60", "40", "95.56", "4"]
+
+  // Hana, who's one of three on F4, tires after (57,600 - 30,000) / 170 ticks.
+  expect shape_of(tab, "rect.strained[x='163']") == ["163", "37", "37.52", "3"]
+}
+
+test "the replay sounds just as the performance did, and stops at its end" {
+  tab = perform()
+  first_time = all_heard()
+  tab.click("Hear it again")
+  wait(4s)
+  expect tab.name_of(singer(:abe)) == "Abe, F2, breathing"
+  tab.press("b")
+  wait(9s)
+
+  // The performance was cut off as its last tick began, so that one isn't in the recording.
+  expect first_time.size > 10
+  expect all_heard()[first_time.size..] == first_time[..first_time.size - 1]
+  expect tab.is_visible("0:12 / 0:12") and heard().sounds.is_empty()
+  tab.click("Hear it again")
+  expect tab.is_visible("0:00 / 0:12")
+}
+
+test "the timeline scrubs to any moment" {
+  tab = perform()
+  tab.type("Place in the performance", "99")
+  expect tab.texts(css(".string.broken .note")) == ["F2"] and tab.is_visible("0:04 / 0:12")
+  tab.type("Place in the performance", "100")
+  expect tab.count(css(".broken")) == 0
+}
+
+test "ten seconds of holes end the performance, and the next one starts afresh" {
+  tab = conduct()
+  tab.press_in(singer(:abe), "up")
+  wait(9.8s)
+  expect tab.texts(css("#grace")) == ["0.2 s"]
+  wait(5s)
+  expect tab.texts(css("hgroup > *")) == ["The chord fell apart", "Evensong, 0:10"]
+  tab.type("Place in the performance", "150")
+  tab.click("Conduct again")
+  expect tab.texts(css(".figures dd")) == ["soft", "0:00", "10.0 s"]
+}
+
+test "the podium follows the chord, and counts from the last hole" {
+  tab = conduct()
+  tab.press("a")
+  wait(13s)
+  expect tab.texts(css("li[aria-current]")) == ["Fmaj7"]
+  expect tab.texts(css(".figures dd")) == ["soft", "0:11", "8.0 s"]
+}
+
+test "a gasp that's covered is counted, but leaves no hole" {
+  tab = conduct()
+  wait(18s)
+  tab.click("Finish")
+  expect tab.is_visible("Whole, as far as it went")
+  expect tab.texts(css(".figures dd")) == ["0:18", "100%", "0", "1"]
+}
