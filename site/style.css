@@ -36,10 +36,6 @@ main {
 main > header { display: flex; align-items: center; gap: 6px }
 h1 { margin: 0 auto 0 0; color: var(--gold); font-size: clamp(1.1rem, 4vw, 1.6rem); font-style: italic; font-weight: 400 }
 
-.concert { position: relative; display: flex; flex: 1 }
-.veil { position: absolute; inset: 0; z-index: 2; display: grid; place-content: center; justify-items: center; gap: 16px; background: #0d0b1ac0 }
-.veil h2 { margin: 0; font-size: 2rem; font-weight: 400 }
-
 .figures { display: flex; gap: clamp(10px, 2vw, 28px); margin: 0; font: clamp(1.1rem, 4vw, 1.7rem) / 1.15 var(--font-heading); white-space: nowrap }
 .figures dt { color: var(--muted-foreground); font: 0.75rem var(--font-sans) }
 .figures dd { margin: 0; font-variant-numeric: lining-nums tabular-nums }

@@ -3,9 +3,9 @@ import icons { Icon }
 import ./audio/speakers { BrowserSpeakers, Speakers }
 import ./keys
 import ./session
+import ./views/concert { Concert }
 import ./views/podium { Podium }
 import ./views/review { Review }
-import ./views/stage { Stage }
 
 with Speakers = BrowserSpeakers {}
 
@@ -20,7 +20,12 @@ view Page() {
         "This browser won't play the choir here, so watch the robes for a warning. Sound needs https."
       </p>
     }
-    if session.is_over { <Review/> } else { <Concert/> }
+    if session.is_over {
+      <Review/>
+    } else {
+      <Podium performance={session.performance}/>
+      <Concert/>
+    }
   </main>
 }
 
@@ -36,21 +41,4 @@ view Controls() {
     </button>
     <button on.click={session.finish()}>"Finish"</button>
   }
-}
-
-view Concert() {
-  <Podium performance={session.performance}/>
-  <div class="concert">
-    <Stage
-      choir={session.on_stage}
-      takes_cues={session.phase == :conducting}
-      on.cue={session.give(value)}
-    />
-    if session.phase == :paused {
-      <div class="veil">
-        <h2>"The choir is waiting"</h2>
-        <button class="primary" on.click={session.play()}>"Carry on"</button>
-      </div>
-    }
-  </div>
 }

@@ -53,3 +53,7 @@
 @container stage (width < 800px) {
   #risers { --figure: min(6.6cqw, 11.5cqh); inset-inline: 3.1em 3.8em; font-size: 11px }
 }
+
+.hint { position: absolute; left: 50%; width: calc(var(--figure) * 1.1); aspect-ratio: 1; border: 2px dashed white; border-radius: 50%; translate: -50% -58%; pointer-events: none }
+.hint.destination { width: calc(var(--figure) * 0.5); background: #ffffff30; translate: -50% -50% }
+.column:has(.destination) .rail { opacity: 0.55 }

@@ -10,13 +10,19 @@ import ./layout { depth, exact_depth, semitones_in }
 import ./rose { Rose }
 import ./strings { Strings }
 
-pub view Stage(choir: Choir, takes_cues: Bool, on.cue: Cue) {
+pub view Stage(choir: Choir, takes_cues: Bool, suggested: Cue? = none, on.cue: Cue) {
   <div class="stage" class.broken={not choir.is_whole()} role="group" aria-label="The choir">
     <Rose choir={choir}/>
     <div id="risers">
       <Strings choir={choir}/>
       for member in Member.all {
-        <Column choir={choir} member={member} takes_cues={takes_cues} on.cue={on.cue(value)}/>
+        <Column
+          choir={choir}
+          member={member}
+          takes_cues={takes_cues}
+          suggested={suggested}
+          on.cue={on.cue(value)}
+        />
       }
     </div>
   </div>
@@ -27,7 +33,7 @@ pub fn pick(seat: Int) {
   if Member.all.get(seat) is some(member) { Window.focus("singer-{member.name}") }
 }
 
-view Column(choir: Choir, member: Member, takes_cues: Bool, on.cue: Cue) {
+view Column(choir: Choir, member: Member, takes_cues: Bool, suggested: Cue?, on.cue: Cue) {
   var grip: Grip? = none
   var pressed_y = 0.0
   var was_dragged = false
@@ -91,6 +97,12 @@ view Column(choir: Choir, member: Member, takes_cues: Bool, on.cue: Cue) {
     ></div>
     if @grip is some(held) and member.can_reach(held.target(choir)) {
       <div class="target" style.top="{depth(held.target(choir))}%"></div>
+    }
+    if suggested is some(:breathe(who) | :cross(who, _)) and who == member {
+      <div class="hint" style.top="{depth(@singer.pitch)}%"></div>
+      if suggested is some(:cross(_, pitch)) {
+        <div class="hint destination" style.top="{depth(pitch)}%"></div>
+      }
     }
     <button
       type="button"
