@@ -5,6 +5,7 @@ import ./keys
 import ./session
 import ./views/concert { Concert }
 import ./views/podium { Podium }
+import ./views/program { Program }
 import ./views/review { Review }
 
 with Speakers = BrowserSpeakers {}
@@ -23,14 +24,17 @@ view Page() {
     if session.is_over {
       <Review/>
     } else {
-      <Podium performance={session.performance}/>
+      if session.phase == :choosing {
+        <Program/>
+      } else {
+        <Podium performance={session.performance}/>
+      }
       <Concert/>
     }
   </main>
 }
 
 view Controls() {
-  if session.phase == :choosing { <button on.click={session.begin()}>"Begin"</button> }
   if session.phase is :conducting | :paused {
     <button
       class="ghost"

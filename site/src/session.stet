@@ -1,34 +1,48 @@
 // The performance that's being conducted, or heard again.
 import ./audio/speakers { Speakers }
 import ./audio/synth { Hearing }
+import ./bests
 import ./metronome { Metronome }
 import ./rules/choir { Cue }
+import ./rules/coach { advise, ticks_between_cues }
+import ./rules/pieces { Piece }
 import ./rules/recording { Recording }
 
 pub type Phase = choosing | conducting | paused | reviewing | replaying
+pub type Conductor = player | coach
 
 pub var phase = Phase.choosing
+pub var conductor = Conductor.player
+pub var is_new_best = false
 pub var performance = Recording(:evensong)
 
 // The tick that the replay has reached.
 pub var playhead: Size = 0
 
 pub live is_over = @phase is :reviewing | :replaying
+pub live takes_cues = @phase == :conducting and @conductor == :player
 pub live is_sounding = @phase is :conducting | :replaying
 
 // The choir that's seen and heard.
 pub live on_stage = if @is_over { @performance.choir_at(@playhead) } else { @performance.choir }
 live hearing = if @is_sounding { Hearing(@on_stage) } else { Hearing {} }
 
-pub fn begin() {
-  Speakers.wake()
-  @performance = Recording(@performance.choir.piece)
+pub fn choose(piece: Piece) {
+  @phase = :choosing
+  @performance = Recording(piece)
   @playhead = 0
+  @is_new_best = false
+}
+
+pub fn begin(who: Conductor) {
+  Speakers.wake()
+  choose(@performance.choir.piece)
+  @conductor = who
   @phase = :conducting
 }
 
 pub fn give(cue: Cue) {
-  if @phase == :conducting { _ = @performance.give(cue) }
+  if @takes_cues { _ = @performance.give(cue) }
 }
 
 pub fn pause() {
@@ -47,15 +61,24 @@ pub fn toggle_pause() {
   if @is_sounding { pause() } else { play() }
 }
 
-// A performance that ends before its first tick leaves nothing to hear.
 pub fn finish() {
+  // A performance that ends before its first tick leaves nothing to hear.
   @phase = if @performance.length() == 0 { :choosing } else { :reviewing }
+  if @conductor == :player {
+    @is_new_best = bests.offer(@performance.choir.piece, @performance.longest_unbroken)
+  }
+}
+
+fn let_coach_conduct() {
+  if @performance.length() % ticks_between_cues != 0 { return }
+  if advise(@performance.choir) is some(advice) { _ = @performance.give(advice.cue()) }
 }
 
 pub fn seek(tick: Int) { @playhead = tick.clamp(0, @performance.length()) }
 
 fn pass_tick() {
   if @phase == :conducting {
+    if @conductor == :coach { let_coach_conduct() }
     @performance.advance()
     if @performance.has_fallen_apart() { finish() }
   } else if @phase == :replaying {

@@ -12,11 +12,19 @@ live advice = if @wants_hints.value and session.phase == :conducting {
   none
 }
 
+fn caption() -> Text {
+  if session.conductor == :coach and session.phase != :choosing {
+    return "The choirmaster is conducting. Press Finish when you'd like a turn."
+  }
+
+  @advice?.describe() else "Click a singer to grant a breath. Drag one up or down to another note."
+}
+
 pub view Concert() {
   <div class="concert">
     <Stage
       choir={session.on_stage}
-      takes_cues={session.phase == :conducting}
+      takes_cues={session.takes_cues}
       suggested={@advice?.cue()}
       on.cue={session.give(value)}
     />
@@ -28,12 +36,7 @@ pub view Concert() {
     }
   </div>
   <footer>
-    <p id="hint" class.advising={@advice is not none}>
-      {
-        @advice?.describe()
-          else "Click a singer to grant a breath. Drag one up or down to another note."
-      }
-    </p>
+    <p id="hint" class.advising={@advice is not none}>{caption()}</p>
     <label>
       <input
         type="checkbox"

@@ -1,6 +1,7 @@
 .verdict, .transport { display: flex; flex-wrap: wrap; align-items: center; gap: 10px 32px }
 hgroup { margin: 0 auto 0 0 }
 h2 { margin: 0; font-size: 1.9rem; font-weight: 400; line-height: 1.1 }
+dt strong { color: var(--gold) }
 hgroup p { margin: 0 }
 
 .transport { column-gap: 14px; font-variant-numeric: tabular-nums }

@@ -37,13 +37,21 @@ view Verdict(performance: Recording) {
       <p>"{performance.choir.piece.title}, {clock_text(performance.length())}"</p>
     </hgroup>
     <dl class="figures">
-      <div><dt>"Longest unbroken"</dt><dd>{clock_text(performance.longest_unbroken)}</dd></div>
+      <div>
+        <dt>
+          "Longest unbroken" if session.is_new_best { <strong>" · new best"</strong> }
+        </dt>
+        <dd>{clock_text(performance.longest_unbroken)}</dd>
+      </div>
       <div><dt>"Whole"</dt><dd>"{performance.percent_whole()}%"</dd></div>
       <div><dt>"Holes"</dt><dd>"{performance.holes.size}"</dd></div>
       <div><dt>"Gasps"</dt><dd>"{performance.gasps}"</dd></div>
     </dl>
     <div class="row">
-      <button on.click={session.begin()}><Icon name={icons.rotate_ccw}/>"Conduct again"</button>
+      <button on.click={session.begin(:player)}>
+        if session.conductor == :player { "Conduct again" } else { "Conduct it yourself" }
+      </button>
+      <button class="ghost" on.click={session.choose(performance.choir.piece)}>"Pieces"</button>
     </div>
   </div>
 }

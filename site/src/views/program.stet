@@ -1,0 +1,44 @@
+// The first screen, which says what the page is and offers the pieces.
+import icons { Icon }
+import ../bests
+import ../rules/pieces { Piece, round_ticks }
+import ../rules/ticks { clock_text }
+import ../session
+
+pub view Program() {
+  <div class="program">
+    <div class="welcome">
+      <p>
+        "Twelve singers hold one endless chord, and each is running out of air. " "Keep a voice on every note."
+      </p>
+      <div class="row">
+        <button class="primary" autofocus on.click={session.begin(:player)}>
+          <Icon name={icons.volume_2}/>"Begin"
+        </button>
+        <button class="ghost" on.click={session.begin(:coach)}>"Watch it done"</button>
+      </div>
+    </div>
+    <div class="pieces" role="group" aria-label="Piece">
+      for piece in Piece.all { <PieceCard piece={piece}/> }
+    </div>
+  </div>
+}
+
+view PieceCard(piece: Piece) {
+  best = bests.longest(piece)
+
+  <button
+    id="piece-{piece.name}"
+    class="plain piece"
+    aria-pressed={piece == session.on_stage.piece}
+    on.click={session.choose(piece)}
+  >
+    <strong>{piece.title}</strong>
+    <span class="blurb">{piece.blurb}</span>
+    <small>
+      {piece.level}
+      if best > 0 { " · best {clock_text(best)}" }
+      if best >= round_ticks { " ★" }
+    </small>
+  </button>
+}
