@@ -7,6 +7,7 @@ import ./rules/choir { Cue }
 import ./rules/coach { advise, ticks_between_cues }
 import ./rules/pieces { Piece }
 import ./rules/recording { Recording }
+import ./rules/ticks { ticks_per_second }
 
 pub type Phase = choosing | conducting | paused | reviewing | replaying
 pub type Conductor = player | coach
@@ -75,6 +76,12 @@ fn let_coach_conduct() {
 }
 
 pub fn seek(tick: Int) { @playhead = tick.clamp(0, @performance.length()) }
+
+// Plays from a little earlier, so that the ear knows what goes missing.
+pub fn hear_moment(tick: Int) {
+  seek(tick - 2 * ticks_per_second)
+  play()
+}
 
 fn pass_tick() {
   if @phase == :conducting {

@@ -13,3 +13,10 @@ hgroup p { margin: 0 }
 .legend .missing::before { background: none; box-shadow: inset 0 0 0 2px var(--hole) }
 
 .encore { display: flex; flex: 1; gap: 12px; min-height: 300px }
+.holes { flex: none; width: 390px; contain: size }
+
+@media (width < 1000px) {
+  .encore { flex: none; flex-direction: column }
+  .holes { width: auto; height: 300px }
+  .legend { margin-left: 0 }
+}

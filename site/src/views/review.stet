@@ -4,6 +4,7 @@ import ../rules/pieces { round_ticks }
 import ../rules/recording { Recording }
 import ../rules/ticks { clock_text }
 import ../session
+import ./hole_list { HoleList }
 import ./stage { Stage }
 import ./timeline { Timeline }
 
@@ -17,6 +18,11 @@ pub view Review() {
   <Transport/>
   <div class="encore">
     <Stage choir={session.on_stage} takes_cues={false} on.cue={}/>
+    if not session.performance.holes.is_empty() {
+      <div class="holes">
+        <HoleList holes={session.performance.holes} on.hear={session.hear_moment(value)}/>
+      </div>
+    }
   </div>
 }
 

@@ -88,3 +88,12 @@ test "a gasp that's covered is counted, but leaves no hole" {
   expect tab.is_visible("Whole, as far as it went")
   expect tab.texts(css(".figures dd")) == ["0:18", "100%", "0", "1"]
 }
+
+test "each hole is listed, and plays from a little before it" {
+  tab = perform()
+  expect tab.texts(css("tbody tr:has(button)")) == ["0:03 F2 2.0 s Abe breathed"]
+  tab.click("Hear the missing F2 at 0:03")
+  expect tab.is_visible("0:01 / 0:12") and not heard().has_hole
+  wait(2.4s)
+  expect heard().has_hole
+}

@@ -1,0 +1,47 @@
+// Lists a performance's holes, each with a button that plays it.
+import fields
+import icons { Icon }
+import extra/data_table
+import ../rules/holes { Hole }
+import ../rules/pitch { Pitch, note_name }
+import ../rules/ticks { clock_text, seconds_text }
+
+data Row { from: Int, pitch: Pitch, ticks: Int, cause: Text }
+Row is fields.Fields
+
+fn row_for(hole: Hole) -> Row {
+  Row {
+    from: hole.from,
+    pitch: hole.pitch,
+    ticks: hole.to - hole.from,
+    cause: hole.cause.describe(),
+  }
+}
+
+pub view HoleList(holes: [Hole], on.hear: Int) {
+  live rows = holes.map(row_for)
+  live columns = [
+    data_table.column("from", "At"),
+    data_table.column("pitch", "Note"),
+    data_table.column("ticks", "For"),
+    data_table.column("cause", "Why"),
+  ]
+  live table = data_table.table(@rows, row => "{row.from} {row.pitch}", @columns, is_paged: false)
+
+  <data_table.Table table={@table} label="Holes" cards={false} style.max-height="100%">
+    view cell(row, field) {
+      match field {
+        "from" => <button
+          class="ghost small"
+          aria-label="Hear the missing {note_name(row.pitch)} at {clock_text(row.from)}"
+          on.click={on.hear(row.from)}
+        >
+          <Icon name={icons.play}/>{clock_text(row.from)}
+        </button>
+        "pitch" => "{note_name(row.pitch)}"
+        "ticks" => "{seconds_text(row.ticks)}"
+        else => "{row.cause}"
+      }
+    }
+  </data_table.Table>
+}
