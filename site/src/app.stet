@@ -1,5 +1,6 @@
 // The Unbroken Chord: conduct a choir through one endless chord.
 import icons { Icon }
+import widgets/toasts
 import ./audio/speakers { BrowserSpeakers, Speakers }
 import ./keys
 import ./session
@@ -31,6 +32,7 @@ view Page() {
       }
       <Concert/>
     }
+    <toasts.ToastList/>
   </main>
 }
 

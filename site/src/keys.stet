@@ -11,7 +11,7 @@ var listener = shortcuts.Listener()
 fn commands() -> List<Command<Order>> {
   var all: List<Command<Order>> = [Command { id: Order.toggle_pause, label: "Pause", keys: "p" }]
   for member in Member.all {
-    initial = member.name.first_bytes(1)
+    initial = member.initial()
     all.push(Command { id: Order.breathe(member), label: "Breathe", keys: "{initial}" })
     all.push(Command { id: Order.pick(member), label: "Pick", keys: "shift+{initial}" })
   }

@@ -10,7 +10,7 @@ import ./rules/recording { Recording }
 import ./rules/ticks { ticks_per_second }
 
 pub type Phase = choosing | conducting | paused | reviewing | replaying
-pub type Conductor = player | coach
+pub type Conductor = player | coach | friend
 
 pub var phase = Phase.choosing
 pub var conductor = Conductor.player
@@ -68,6 +68,13 @@ pub fn finish() {
   if @conductor == :player {
     @is_new_best = bests.offer(@performance.choir.piece, @performance.longest_unbroken)
   }
+}
+
+pub fn review_shared(take recording: Recording) {
+  choose(recording.choir.piece)
+  @performance = recording
+  @conductor = :friend
+  @phase = :reviewing
 }
 
 fn let_coach_conduct() {

@@ -4,6 +4,7 @@ import ../rules/pieces { round_ticks }
 import ../rules/recording { Recording }
 import ../rules/ticks { clock_text }
 import ../session
+import ../sharing
 import ./hole_list { HoleList }
 import ./stage { Stage }
 import ./timeline { Timeline }
@@ -57,6 +58,11 @@ view Verdict(performance: Recording) {
       <button on.click={session.begin(:player)}>
         if session.conductor == :player { "Conduct again" } else { "Conduct it yourself" }
       </button>
+      if sharing.can_share {
+        <button class="ghost" on.click={sharing.copy_link()}>
+          <Icon name={icons.link}/>"Copy link"
+        </button>
+      }
       <button class="ghost" on.click={session.choose(performance.choir.piece)}>"Pieces"</button>
     </div>
   </div>

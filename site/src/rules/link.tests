@@ -1,0 +1,28 @@
+test "a link has the cues, and the pauses between them" {
+  recording = read("evensong-240-50b41-10a") else panic("it should be read")
+  expect recording.cues.map(given => (given.tick, given.cue))
+    == [(50, Cue.cross(:boris, 41)), (60, Cue.breathe(:abe))]
+  expect recording.length() == 240 and recording.holes.is_empty()
+}
+
+test "a performance comes back from its link" (piece: Piece, steps: List<(Member, Bool?, u8)>) {
+  var recording = Recording(piece)
+  recording.advance()
+  for (member, direction, pause) in steps {
+    crossing = if direction is some(is_up) { recording.choir.step(member, is_up) } else { none }
+    _ = recording.give(crossing else :breathe(member))
+    if not sing_for(edit recording, pause) { break }
+  }
+
+  expect read(write(recording)) == some(recording)
+}
+
+test "a link to an impossible performance is refused" {
+  expect read(each("", "evensong", "opera-20", "evensong-0", "evensong-20-", "evensong-20-é1aé"))
+    is none
+  expect read(each("evensong-20-21a", "evensong-20-1z", "evensong-20-1a72", "evensong-20-1a999"))
+    is none
+  expect read(each("evensong-20-1a-1a", "evensong-9000", "evensong-99999999999999")) is none
+}
+
+test "no text makes the reader panic" (text: Text) { _ = read("vault-40-{text}") }
