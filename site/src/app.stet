@@ -5,6 +5,7 @@ import ./audio/speakers { BrowserSpeakers, Speakers }
 import ./keys
 import ./session
 import ./views/concert { Concert }
+import ./views/help { Help }
 import ./views/podium { Podium }
 import ./views/program { Program }
 import ./views/review { Review }
@@ -37,6 +38,17 @@ view Page() {
 }
 
 view Controls() {
+  var shows_help = false
+
+  fn open_help() {
+    session.pause()
+    @shows_help = true
+  }
+
+  <button class="ghost" aria-label="How to conduct" on.click={open_help()}>
+    <Icon name={icons.circle_question_mark}/><span class="wide-only">"How to conduct"</span>
+  </button>
+  if @shows_help { <Help on.close={@shows_help = false}/> }
   if session.phase is :conducting | :paused {
     <button
       class="ghost"

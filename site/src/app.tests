@@ -52,3 +52,13 @@ test "leaving the tab pauses the choir, which takes no cues until it's resumed" 
   tab.click("Resume")
   expect tab.is_enabled(singer(:hana)) and tab.name_of(singer(:hana)) == "Hana, F4, easy"
 }
+
+test "the choir waits while the help is read" {
+  tab = conduct()
+  tab.click("How to conduct")
+  tab.press("p")
+  wait(30s)
+  tab.click("Got it")
+  tab.click("Carry on")
+  expect tab.name_of(singer(:hana)) == "Hana, F4, easy" and heard().sounds.size == 12
+}
