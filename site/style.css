@@ -1,6 +1,6 @@
 @import "stet/look";
 
-@palette { color: #f5cf7d; gray: cool }
+@palette { color: #f5cf7d; gray: neutral }
 
 :root {
   --font-heading: "Iowan Old Style", "Palatino Linotype", Palatino, Georgia, "Liberation Serif", serif;
@@ -13,6 +13,17 @@
   --tired: #ffa62b;
   --hole: #ff5d6c;
   --motion: paused;
+}
+
+/* The look's grays give way to the stage's violet. */
+:root, main.dark {
+  --background: var(--night);
+  --card: var(--panel);
+  --popover: var(--panel);
+  --muted: var(--panel);
+  --secondary: var(--edge);
+  --accent: var(--edge);
+  --border: var(--edge);
 }
 
 .moving { --motion: running }
@@ -34,8 +45,9 @@ main {
 }
 
 main > header { display: flex; align-items: center; gap: 6px }
+h2 { font-family: var(--font-heading) }
 h1 { margin: 0 auto 0 0; color: var(--gold); font-size: clamp(1.1rem, 4vw, 1.6rem); font-style: italic; font-weight: 400 }
 
-.figures { display: flex; gap: clamp(10px, 2vw, 28px); margin: 0; font: clamp(1.1rem, 4vw, 1.7rem) / 1.15 var(--font-heading); white-space: nowrap }
+.figures { display: flex; gap: clamp(14px, 2vw, 28px); margin: 0; font: clamp(1.1rem, 4vw, 1.7rem) / 1.15 var(--font-heading); white-space: nowrap }
 .figures dt { color: var(--muted-foreground); font: 0.75rem var(--font-sans) }
 .figures dd { margin: 0; font-variant-numeric: lining-nums tabular-nums }

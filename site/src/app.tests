@@ -1,4 +1,4 @@
-import test_tabs { css, wait }
+import test_tabs { css, open_tab, wait }
 import ./helpers { FakeSpeakers, conduct, heard, singer }
 
 with test_tabs, Speakers = FakeSpeakers {}
@@ -61,4 +61,15 @@ test "the choir waits while the help is read" {
   tab.click("Got it")
   tab.click("Carry on")
   expect tab.name_of(singer(:hana)) == "Hana, F4, easy" and heard().sounds.size == 12
+}
+
+test "each screen fits a phone, and the list of holes isn't cut off" {
+  tab = open_tab("/#evensong-100-20a48")
+  tab.resize(each(390, 1280), 760)
+  expect tab.texts(css("tbody tr:has(button)")) == ["0:01 F2 4.0 s Abe crossed away"]
+  expect tab.bounding_box(css("table")).width <= tab.bounding_box(css(".holes")).width
+  for button in ["Pieces", "Begin", "Pause"] {
+    expect not tab.overflows_horizontally(css("html"))
+    tab.click(button)
+  }
 }

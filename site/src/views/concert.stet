@@ -13,7 +13,11 @@ live advice = if @wants_hints.value and session.phase == :conducting {
 }
 
 fn caption() -> Text {
-  if session.conductor == :coach and session.phase != :choosing {
+  if session.phase == :choosing {
+    return "Once you begin, click a singer to grant a breath, or drag one to another note."
+  }
+
+  if session.conductor == :coach {
     return "The choirmaster is conducting. Press Finish when you'd like a turn."
   }
 

@@ -21,7 +21,7 @@ pub view Help(on.close) {
       "A gasp takes twice as long as a breath, and gives half the air."
     </p>
     <p>
-      <strong>"Watch the right edge "</strong>
+      <strong>"Watch the strings' ends "</strong>
       "for the next change. Singers follow their string if they can reach it, "
       "but someone has to be sent to a new, dashed one."
     </p>

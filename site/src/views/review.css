@@ -13,7 +13,8 @@ hgroup p { margin: 0 }
 .legend .missing::before { background: none; box-shadow: inset 0 0 0 2px var(--hole) }
 
 .encore { display: flex; flex: 1; gap: 12px; min-height: 300px }
-.holes { flex: none; width: 390px; contain: size }
+.holes { flex: none; width: 376px; contain: size }
+.holes > :global(*) { margin-inline: 0 }
 
 @media (width < 1000px) {
   .encore { flex: none; flex-direction: column }

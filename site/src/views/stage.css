@@ -54,6 +54,12 @@
   #risers { --figure: min(6.6cqw, 11.5cqh); inset-inline: 3.1em 3.8em; font-size: 11px }
 }
 
+/* The columns are narrow on a phone, so each singer can be touched from further above and below. */
+@container stage (width < 500px) {
+  #risers { --figure: min(8.4cqw, 11.5cqh); inset-inline: 4px; font-size: 12px }
+  .singer::before { content: ""; position: absolute; inset: -22px 0 }
+}
+
 .hint { position: absolute; left: 50%; width: calc(var(--figure) * 1.1); aspect-ratio: 1; border: 2px dashed white; border-radius: 50%; translate: -50% -58%; pointer-events: none }
 .hint.destination { width: calc(var(--figure) * 0.5); background: #ffffff30; translate: -50% -50% }
 .column:has(.destination) .rail { opacity: 0.55 }

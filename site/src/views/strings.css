@@ -19,6 +19,17 @@ path { fill: none; stroke: currentColor; stroke-width: 1.5; vector-effect: non-s
   .unclaimed small { display: none }
 }
 
+/* A phone has no margins to spare, so the labels sit on whichever end the singers can't reach. */
+@container stage (width < 500px) {
+  .note, .coming { translate: 0 -125% }
+  .note { right: auto; left: 0 }
+  .coming { left: 3.8em }
+  .low .note { right: 0; left: auto }
+  .low .coming { right: 3.8em; left: auto }
+  .unclaimed small { display: inline }
+  svg { top: -6px; height: 12px }
+}
+
 @media (prefers-reduced-motion: no-preference) {
   .sung svg { animation: vibrate ease-in-out infinite alternate; animation-play-state: var(--motion) }
 }

@@ -5,6 +5,7 @@ import ../rules/pieces { is_change_near }
 import ../rules/pitch { Pitch, note_name }
 import ./layout { depth }
 
+const middle_c = 60
 const wave = "M0 5Q5 0 10 5T20 5T30 5T40 5T50 5T60 5T70 5T80 5T90 5T100 5T110 5T120 5"
 
 pub view Strings(choir: Choir) {
@@ -17,6 +18,7 @@ pub view Strings(choir: Choir) {
     is_sung = choir.voices_on(pitch) > 0
     <div
       class="string"
+      class.low={pitch < middle_c}
       class.sung={is_sung}
       class.entering={now is none}
       class.broken={now is not none and not is_sung}

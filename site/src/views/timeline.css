@@ -1,6 +1,6 @@
 .timeline { position: relative; flex: none; margin-left: 24px; padding-bottom: 8px; border-radius: 6px; background: var(--panel) }
 .timeline:has(:focus-visible) { outline: 2px solid var(--gold); outline-offset: 2px }
-input { position: absolute; inset: 0 -8px; width: calc(100% + 16px); max-width: none; height: 100%; margin: 0; opacity: 0; cursor: col-resize }
+input { position: absolute; inset: 0 -6px; width: calc(100% + 12px); max-width: none; height: 100%; margin: 0; opacity: 0; cursor: col-resize }
 
 .headings { display: flex; overflow: hidden; color: var(--muted-foreground); font: 0.85rem / 1.7 var(--font-heading) }
 .headings span { overflow: hidden; box-shadow: inset 1px -1px var(--edge); text-indent: 6px; text-overflow: ellipsis; white-space: nowrap }

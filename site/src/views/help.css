@@ -1,0 +1,2 @@
+p:not(.muted) { color: var(--foreground) }
+strong { color: var(--gold) }
