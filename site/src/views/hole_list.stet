@@ -24,7 +24,7 @@ pub view HoleList(holes: [Hole], on.hear: Int) {
     data_table.column("from", "At", width: 80),
     data_table.column("pitch", "Note", width: 72),
     data_table.column("ticks", "For", width: 68),
-    data_table.column("cause", "Why", width: 152),
+    data_table.column("cause", "Why", width: 152, cell_class: "wrap"),
   ]
   live table = data_table.table(@rows, row => "{row.from} {row.pitch}", @columns, is_paged: false)
 
