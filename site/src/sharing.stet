@@ -25,6 +25,10 @@ task open_link {
   if @fragment.is_empty() { return }
   if link.read(@fragment) is some(recording) {
     session.review_shared(recording)
+
+    // Once they move on, the address shouldn't still name someone else's performance.
+    await until not session.is_over
+    router.replace("#")
   } else {
     toasts.show("That link doesn't hold a performance. It may have been cut short.", kind: :error)
   }

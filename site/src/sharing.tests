@@ -15,6 +15,7 @@ test "a friend who opens the link gets the performance, but not the credit" {
   friend = open_tab("/#evensong-40-20a", browser: "friend")
   expect friend.texts(css(".figures dd")) == ["0:01", "50%", "1", "0"]
   friend.click("Pieces")
+  friend.reload()
   expect friend.texts(css("#piece-evensong small")) == ["Gentle"]
 }
 
