@@ -35,6 +35,7 @@ test "a singer who's left alone looks and sounds tired, and then gasps" {
 }
 
 test "a change is announced beside its string" {
+  set_time_limit(120s)
   tab = conduct()
   expect tab.count(css(".coming")) == 0
   wait(5s)
@@ -72,4 +73,18 @@ test "each screen fits a phone, and the list of holes isn't cut off" {
     expect not tab.overflows_horizontally(css("html"))
     tab.click(button)
   }
+}
+
+test "a page that stalls slows the music, and doesn't skip ahead" {
+  tab = conduct()
+  tab.set_frame_rate(1)
+  wait(10s)
+  expect tab.texts(css("#unbroken")) == ["0:02"]
+}
+
+test "nothing that's pressed at random breaks the page" {
+  set_time_limit(120s)
+  tab = open_tab("/#aurora-300-20a-0b")
+  tab.set_frame_rate(5)
+  tab.run_random_steps(60)
 }

@@ -98,6 +98,13 @@ pub fn Choir.follow(edit self, cue: Cue) -> Bool {
 pub fn Choir.advance(edit self) {
   claim @tick == old @tick + 1 and @piece == old @piece
 
+  // Everyone who's singing pays for their own note, at the chord's loudness.
+  claim every seat, before in old @singers {
+    if before.is_singing() {
+      @singers[seat].air == max(0, before.air - before.drain(old @loudness()))
+    }
+  }
+
   // Nobody drops out of the chord unasked without three seconds of warning, even at a change.
   claim every seat in 0..12 {
     if (old @singers)[seat].is_singing() and not @singers[seat].is_singing() {

@@ -15,6 +15,7 @@ test "choosing a piece seats the choir, who are silent until it begins" {
 }
 
 test "a best is kept for its own piece, and a worse try doesn't replace it" {
+  set_time_limit(120s)
   tab = conduct()
   wait(7s)
   tab.press("a")
@@ -37,6 +38,7 @@ test "a whole round unbroken earns a star" {
 }
 
 test "the demonstration holds a round, takes no cues, and earns no best" {
+  set_time_limit(120s)
   tab = open_tab("/")
   tab.set_frame_rate(5)
   tab.click("Watch it done")

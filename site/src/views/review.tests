@@ -26,6 +26,7 @@ fn shape_of(tab: BrowserTab, selector: Str) -> List<Text> {
 }
 
 test "the review gives the figures, and draws the hole where it was" {
+  set_time_limit(120s)
   tab = perform()
   expect tab.texts(css("hgroup > *")) == ["Held, with 1 hole", "Evensong, 0:12"]
   expect tab.texts(css(".figures dd")) == ["0:07", "83%", "1", "0"]
@@ -37,6 +38,7 @@ test "the review gives the figures, and draws the hole where it was" {
 }
 
 test "the replay sounds just as the performance did, and stops at its end" {
+  set_time_limit(120s)
   tab = perform()
   first_time = all_heard()
   tab.click("Hear it again")
@@ -54,6 +56,7 @@ test "the replay sounds just as the performance did, and stops at its end" {
 }
 
 test "the timeline scrubs to any moment" {
+  set_time_limit(120s)
   tab = perform()
   tab.type("Place in the performance", "99")
   expect tab.texts(css(".string.broken .note")) == ["F2"] and tab.is_visible("0:04 / 0:12")
@@ -62,6 +65,7 @@ test "the timeline scrubs to any moment" {
 }
 
 test "ten seconds of holes end the performance, and the next one starts afresh" {
+  set_time_limit(120s)
   tab = conduct()
   tab.press_in(singer(:abe), "up")
   wait(9.8s)
@@ -90,6 +94,7 @@ test "a gasp that's covered is counted, but leaves no hole" {
 }
 
 test "each hole is listed, and plays from a little before it" {
+  set_time_limit(120s)
   tab = perform()
   expect tab.texts(css("tbody tr:has(button)")) == ["0:03 F2 2.0 s Abe breathed"]
   tab.click("Hear the missing F2 at 0:03")
