@@ -20,7 +20,8 @@ view Page() {
     </header>
     if speakers.is_unavailable {
       <p class="alert warning" role="alert">
-        "This browser won't play the choir here, so watch the robes for a warning. Sound needs https."
+        "This browser won't play the choir here, so watch the robes for a warning. "
+        "Sound needs https."
       </p>
     }
     if session.is_over {

@@ -9,7 +9,8 @@ pub view Program() {
   <div class="program">
     <div class="welcome">
       <p>
-        "Twelve singers hold one endless chord, and each is running out of air. " "Keep a voice on every note."
+        "Twelve singers hold one endless chord, and each is running out of air. "
+        "Keep a voice on every note."
       </p>
       <div class="row">
         <button class="primary" autofocus on.click={session.begin(:player)}>

@@ -32,7 +32,7 @@ test "a best is kept for its own piece, and a worse try doesn't replace it" {
 
 test "a whole round unbroken earns a star" {
   tab = open_tab("/")
-  tab.store(:local, "longest", `{"aurora": 1599, "vault": 1600}`)
+  tab.store(:local, "bests", `{"longest": {"aurora": 1599, "vault": 1600}}`)
   expect tab.texts(css(".piece small"))
     == ["Gentle", "Restless · best 1:19", "Perilous · best 1:20 ★"]
 }
