@@ -17,10 +17,18 @@ test "a click grants a breath, which fills the robe" {
 test "a lone singer's breath breaks their string" {
   tab = conduct()
   expect tab.texts(css(".string .note")) == ["F2", "C3", "A3", "F4", "C5"]
-  expect tab.count(css(".petal.lit")) == 3
   tab.click(singer(:abe))
   expect tab.texts(css(".string.broken")) == ["F2"]
   expect heard().has_hole and heard().sounds[..2] == [:breath, :tone(48, 0)]
+}
+
+// C, A and F are none, three and eleven fifths above C.
+test "the window lights a petal for each note that's being sung" {
+  tab = conduct()
+  expect [0, 90, 330].all(angle => tab.count(css(".lit[transform='rotate({angle})']")) == 1)
+  expect tab.count(css(".petal.lit")) == 3
+  for key in ["e", "f", "g"] { tab.press(key) }
+  expect tab.count(css(".petal.lit")) == 2
 }
 
 // Hana begins with 57,600 and spends 170 a tick, and then 165 on the E.
@@ -50,6 +58,7 @@ test "leaving the tab pauses the choir, which takes no cues until it's resumed" 
   tab.show()
   wait(30s)
   expect tab.is_disabled(singer(:hana)) and heard().sounds.is_empty()
+  tab.press("h")
   tab.click("Resume")
   expect tab.is_enabled(singer(:hana)) and tab.name_of(singer(:hana)) == "Hana, F4, easy"
 }

@@ -46,6 +46,7 @@ test "the demonstration holds a round, takes no cues, and earns no best" {
   expect tab.is_disabled(singer(:abe))
   wait(81s)
   expect tab.is_visible("Round 2") and tab.is_visible("gentle")
+  expect tab.texts(css("li[aria-current]")) == ["F"] and heard().loudness == :mp
   tab.click("Finish")
   expect tab.is_visible("Unbroken, without a gasp")
   tab.click("Pieces")

@@ -61,6 +61,7 @@ test "the timeline scrubs to any moment" {
   tab.type("Place in the performance", "99")
   expect tab.texts(css(".string.broken .note")) == ["F2"] and tab.is_visible("0:04 / 0:12")
   tab.type("Place in the performance", "100")
+  expect (tab.attribute(css(".playhead"), "style") else "").contains("41.66")
   expect tab.count(css(".broken")) == 0
 }
 
