@@ -88,6 +88,11 @@ pub fn Choir.follow(edit self, cue: Cue) -> Bool {
     if @singers[seat].sound() == :gasp { (old @singers)[seat].sound() == :gasp }
   }
 
+  // A cue takes no time, so it neither spends air nor counts toward a warning.
+  claim every seat, before in old @singers {
+    @singers[seat].air == before.air and @singers[seat].warned_ticks <= before.warned_ticks
+  }
+
   match cue {
     :breathe(member) => @singers[Int(member)].breathe()
     :cross(member, pitch) => @choices(member).has(pitch) and @singers[Int(member)].cross_to(pitch)
@@ -103,6 +108,11 @@ pub fn Choir.advance(edit self) {
     if before.is_singing() {
       @singers[seat].air == max(0, before.air - before.drain(old @loudness()))
     }
+  }
+
+  // A warning grows only by a tick that was sung tired.
+  claim every seat, before in old @singers {
+    @singers[seat].warned_ticks <= if before.is_tired() { before.warned_ticks + 1 } else { 0 }
   }
 
   // Nobody drops out of the chord unasked without three seconds of warning, even at a change.
