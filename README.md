@@ -17,6 +17,8 @@ Each string is a note of the chord. A singer's robe shows their air, and the rai
 
 There are three pieces. Each is a ring of eight chords that takes 80 seconds, and each round is a step louder, up to very loud. A performance ends when you press Finish, or when the chord has been broken for ten seconds in all. You can then hear it again, with each hole marked on a timeline, listed with its cause, and sounded as a knock. One of up to an hour can be sent to a friend as a link.
 
+A knock sounds as each listed hole opens, and at no other time. Holes that open together share one. Starting, resuming or jumping into the middle of a hole gives none, and playing from its very first moment does. While you conduct, it comes up to a twentieth of a second after the note drops out, since a note that's covered within that tick isn't a hole.
+
 Hints are on until you turn them off, and "Watch it done" gives a demonstration. Your longest unbroken time in each piece is saved in the browser when a performance ends, and a whole round's worth earns a star.
 
 ## The rules, and how they're kept
@@ -32,6 +34,7 @@ These are proved, in site/src/rules:
 These are only tested:
 
 - **That the warning can be heard.** Tests measure the samples. A voice that has just tired is at least a fifth of a semitone flat, and more than triples the hiss of the whole choir, soft or loud. A breath has no note in it.
+- **That the knocks match the list of holes.** Tests conduct, pause, replay and scrub the page, and time the knocks in the samples.
 - That singers follow their parts at a change, and that a hole is blamed on the right singer.
 - That a replay or a link gives the same performance.
 - That a round of each piece can be held with no hole and no gasp, at one cue in three quarters of a second.

@@ -19,7 +19,9 @@ test "a lone singer's breath breaks their string" {
   expect tab.texts(css(".string .note")) == ["F2", "C3", "A3", "F4", "C5"]
   tab.click(singer(:abe))
   expect tab.texts(css(".string.broken")) == ["F2"]
-  expect heard().has_hole and heard().sounds[..2] == [:breath, :tone(48, 0)]
+  expect heard().sounds[..2] == [:breath, :tone(48, 0)]
+  wait(0.2s)
+  expect heard().knocks == 1
 }
 
 // C, A and F are none, three and eleven fifths above C.

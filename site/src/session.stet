@@ -20,13 +20,16 @@ pub var performance = Recording(:evensong)
 // The tick that the replay has reached.
 pub var playhead: Size = 0
 
+var knocks = 0
+
 pub live is_over = @phase is :reviewing | :replaying
 pub live takes_cues = @phase == :conducting and @conductor == :player
 pub live is_sounding = @phase is :conducting | :replaying
 
 // The choir that's seen and heard.
 pub live on_stage = if @is_over { @performance.choir_at(@playhead) } else { @performance.choir }
-live hearing = if @is_sounding { Hearing(@on_stage) } else { Hearing {} }
+live singing = if @is_sounding { Hearing(@on_stage) } else { Hearing {} }
+live hearing = Hearing { ..@singing, knocks: @knocks }
 
 pub fn choose(piece: Piece) {
   @phase = :choosing
@@ -54,8 +57,10 @@ pub fn pause() {
 pub fn play() {
   if @phase == :choosing { return }
   Speakers.wake()
+  if @is_sounding { return }
   if @playhead == @performance.length() { @playhead = 0 }
   @phase = if @is_over { :replaying } else { :conducting }
+  if @phase == :replaying { knock_if_hole_opens(@playhead) }
 }
 
 pub fn toggle_pause() {
@@ -82,7 +87,14 @@ fn let_coach_conduct() {
   if advise(@performance.choir) is some(advice) { _ = @performance.give(advice.cue()) }
 }
 
-pub fn seek(tick: Int) { @playhead = tick.clamp(0, @performance.length()) }
+pub fn seek(tick: Int) {
+  @playhead = tick.clamp(0, @performance.length())
+  if @phase == :replaying { knock_if_hole_opens(@playhead) }
+}
+
+fn knock_if_hole_opens(tick: Int) {
+  if @performance.opens_hole_at(tick) { @knocks += 1 }
+}
 
 // Plays from a little earlier, so that the ear knows what goes missing.
 pub fn hear_moment(tick: Int) {
@@ -94,6 +106,9 @@ fn pass_tick() {
   if @phase == :conducting {
     if @conductor == :coach { let_coach_conduct() }
     @performance.advance()
+
+    // Until a tick is over, another cue could cover its missing note, and there'd be no hole.
+    knock_if_hole_opens(@performance.length() - 1)
     if @performance.has_fallen_apart() { finish() }
   } else if @phase == :replaying {
     seek(@playhead + 1)

@@ -26,7 +26,7 @@ fn listen(time: Duration) {
 // Plays the tape with its voices left out. Gives each tick that begins with a knock, counted from
 // when the page was opened.
 fn knocks_heard() -> List<Int> {
-  var synth = Synth(rate), knocks = List<Int>()
+  var synth = Synth(rate), found = List<Int>()
   var (next, tick, now) = (0, 0, Speakers.played[0].0)
   while now <= Clock.now() {
     while Speakers.played.get(next) is some((at, hearing)) and at <= now {
@@ -35,12 +35,12 @@ fn knocks_heard() -> List<Int> {
     }
 
     samples = record(0.05, (edit block) => synth.fill(edit block))
-    if level(samples[..samples.size / 10]) > 0.17 { knocks.push(tick) }
+    if level(samples[..samples.size / 10]) > 0.17 { found.push(tick) }
     tick += 1
     now += one_tick
   }
 
-  knocks
+  found
 }
 
 fn open(address: Str) -> BrowserTab {

@@ -9,15 +9,15 @@ import ./voice { Voice }
 const master_volume = 0.17
 const knock_seconds = 0.3
 
-// All that there is to hear at one moment. With no sounds, it's silence.
-pub data Hearing { sounds: List<Sound> = [], loudness: Loudness = :p, has_hole: Bool = false }
+// Knocks that arrive together, as after a slow frame, are sounded this many seconds apart.
+const knock_spacing = 0.05
+
+// All that there is to hear at one moment. With no sounds, the choir is silent. `knocks` counts all
+// that have come due since the page opened, so that none is lost if a Hearing is skipped.
+pub data Hearing { sounds: List<Sound> = [], loudness: Loudness = :p, knocks: Int = 0 }
 
 pub fn Hearing.new(choir: Choir) -> Hearing {
-  Hearing {
-    sounds: choir.singers.map(singer => singer.sound()),
-    loudness: choir.loudness(),
-    has_hole: not choir.is_whole(),
-  }
+  Hearing { sounds: choir.singers.map(singer => singer.sound()), loudness: choir.loudness() }
 }
 
 pub type Synth {
@@ -25,6 +25,7 @@ pub type Synth {
   voices: List<Voice>,
   hall: Hall,
   hearing: Hearing = Hearing {},
+  knocks_begun: Int = 0,
   knock_age: F64 = knock_seconds,
 }
 
@@ -34,7 +35,6 @@ pub fn Synth.new(rate: F64) -> Synth {
 
 pub fn Synth.play(edit self, hearing: Hearing) {
   for seat, edit voice in @voices { voice.make(hearing.sounds.get(seat)) }
-  if hearing.has_hole and not @hearing.has_hole { @knock_age = 0.0 }
   @hearing = hearing
 }
 
@@ -48,6 +48,11 @@ pub fn Synth.fill(edit self, edit block: [F32]) {
 
 // A wooden knock marks the moment that a hole opens.
 fn Synth.add_knock(edit self, edit block: [F32]) {
+  if @knocks_begun < @hearing.knocks and @knock_age >= knock_spacing {
+    @knocks_begun += 1
+    @knock_age = 0.0
+  }
+
   for frame in 0..block.size / 2 {
     if @knock_age >= knock_seconds { return }
     wood = (tau * 185.0 * @knock_age).sin() + 0.6 * (tau * 830.0 * @knock_age).sin()

@@ -39,6 +39,8 @@ pub fn Recording.length(self) -> Size { @choir.tick }
 
 pub fn Recording.has_fallen_apart(self) -> Bool { @broken_ticks >= grace_ticks }
 
+pub fn Recording.opens_hole_at(self, tick: Int) -> Bool { @holes.any(hole => hole.from == tick) }
+
 // This rounds down, so that only a performance with no holes gets 100.
 pub fn Recording.percent_whole(self) -> Int {
   if @length() == 0 { 100 } else { (@length() - @broken_ticks) * 100 / @length() }

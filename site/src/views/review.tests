@@ -15,10 +15,15 @@ fn perform() -> BrowserTab {
   tab
 }
 
+// Each change in the singing. The knocks are timed in session.tests.
 fn all_heard() -> List<Hearing> {
-  Speakers.play.calls
-    .map(call => call.args.hearing)
-    .filter(hearing => not hearing.sounds.is_empty())
+  var changes = List<Hearing>()
+  for call in Speakers.play.calls {
+    singing = Hearing { ..call.args.hearing, knocks: 0 }
+    if not singing.sounds.is_empty() and changes.last() != some(singing) { changes.push(singing) }
+  }
+
+  changes
 }
 
 fn shape_of(tab: BrowserTab, selector: Str) -> List<Text> {
@@ -48,7 +53,7 @@ test "the replay sounds just as the performance did, and stops at its end" {
   wait(9s)
 
   // The performance was cut off as its last tick began, so that one isn't in the recording.
-  expect first_time.size > 10
+  expect first_time.size > 10 and heard().knocks == 2
   expect all_heard()[first_time.size..] == first_time[..first_time.size - 1]
   expect tab.is_visible("0:12 / 0:12") and heard().sounds.is_empty()
   tab.click("Hear it again")
@@ -98,8 +103,9 @@ test "each hole is listed, and plays from a little before it" {
   set_time_limit(120s)
   tab = perform()
   expect tab.texts(css("tbody tr:has(button)")) == ["0:03 F2 2.0 s Abe breathed"]
+  knocks_before = heard().knocks
   tab.click("Hear the missing F2 at 0:03")
-  expect tab.is_visible("0:01 / 0:12") and not heard().has_hole
+  expect tab.is_visible("0:01 / 0:12") and heard().knocks == knocks_before
   wait(2.4s)
-  expect heard().has_hole
+  expect heard().knocks == knocks_before + 1
 }
