@@ -1,4 +1,5 @@
 // Listens for knocks in the samples that the page would send to the speakers.
+import random
 import test_tabs { BrowserTab, css, open_tab, wait }
 import ./audio/listening { level, rate, record }
 import ./audio/synth { Synth }
@@ -143,8 +144,6 @@ table Move      | keys: Str {
 
 type Gap = Int where 0 <= it <= 3
 type Control = play_or_pause | scrub_near(hole: u8, offset: Gap) | hear_first_hole
-type Moves = List<(Gap, Move)> where it.size <= 6
-type Controls = List<(Gap, Control)> where it.size <= 8
 
 // Gives the performance as its link tells it. Abe's last move makes sure that it has a hole.
 fn perform(tab: BrowserTab, moves: [(Gap, Move)]) -> Recording {
@@ -194,7 +193,7 @@ fn expect_knocks_at_openings(moves: [(Gap, Move)], controls: [(Gap, Control)]) {
       }
       :hear_first_hole => {
         tab.click(css("tbody tr:nth-child(1 of :has(button)) button"))
-        (place, is_playing) = (0, true)
+        (place, is_playing) = (max(0, openings[0] - 40), true)
       }
     }
 
@@ -204,11 +203,16 @@ fn expect_knocks_at_openings(moves: [(Gap, Move)], controls: [(Gap, Control)]) {
   expect knocks_heard() == expected
 }
 
-test "however it's conducted and replayed, it knocks just where a listed hole opens" (
-  moves: Moves,
-  controls: Controls,
-) {
-  set_time_limit(120s)
+// Opening a review in Chromium takes seconds, so this draws a few long sessions.
+test "however it's conducted and replayed, it knocks just where a listed hole opens" {
+  set_time_limit(240s)
+  var dice = random.new(each(1..=4))
+  moves = List.filled_by(24, _ => (Gap(dice.below(4)), Move.all[dice.below(Move.all.size)]))
+  controls = List.filled_by(48, _ => {
+    scrub = Control.scrub_near(u8(dice.below(256)), dice.below(4))
+    (Gap(dice.below(4)), [scrub, scrub, :play_or_pause, :hear_first_hole][dice.below(4)])
+  })
+
   expect_knocks_at_openings(moves, controls)
 }
 
