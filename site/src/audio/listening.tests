@@ -2,7 +2,8 @@
 import math { tau }
 import ../rules/pitch { hertz }
 
-pub const rate = 24_000.0
+// A browser's usual rate. At a lower one, breath would sound louder than it really does.
+pub const rate = 48_000.0
 
 // Calls `fill` as the browser would, and mixes the two channels.
 pub fn record(seconds: F64, fill: fn(edit [F32])) -> List<F64> {
@@ -39,7 +40,15 @@ pub fn cents_off(samples: [F64], pitch: Int) -> Int {
   offsets.max_by(cents => power_at(samples, hertz(F64(pitch) + F64(cents) / 100.0))) else 0
 }
 
-// The power from 4 to 6 kHz, where there's little but breath.
+// The power from 4 to 6 kHz, where there's little but breath. It's taken in short pieces, so that
+// the window doesn't favor the middle of the samples.
 pub fn hiss(samples: [F64]) -> F64 {
-  List.filled_by(60, step => power_at(samples, 4000.0 + 33.0 * F64(step))).sum()
+  band = List.filled_by(8, step => 4125.0 + 250.0 * F64(step))
+  pieces = samples.size / 256
+  var total = 0.0
+  for piece in 0..pieces {
+    total += band.sum(frequency => power_at(samples[256 * piece..256 * (piece + 1)], frequency))
+  }
+
+  total / F64(pieces)
 }

@@ -17,6 +17,56 @@ test "one voice that has just tired stands out from the other eleven" {
   expect hiss(listen(edit synth, hearing, after: 0.0)) > 3.0 * hiss(fresh)
 }
 
+// A tick is a twentieth of a second.
+fn sing_tick(edit synth: Synth, hearing: Hearing) -> List<F64> {
+  listen(edit synth, hearing, after: 0.0, length: 0.05)
+}
+
+// README.md's measure of a warning: the hiss of the next half second, over what it would have been
+// had this singer stayed fresh. `coming` has a Hearing for each tick.
+fn hiss_gain(synth: Synth, coming: [Hearing], seat: Int) -> F64 {
+  var real = copy synth, imagined = copy synth, tired = List<F64>(), fresh = List<F64>()
+  for hearing in coming[..10] {
+    tired.append(sing_tick(edit real, hearing))
+    var spared = copy hearing
+    if hearing.sounds[seat] is :tone(pitch, _) { spared.sounds[seat] = :tone(pitch, 0) }
+    fresh.append(sing_tick(edit imagined, spared))
+  }
+
+  hiss(tired) / hiss(fresh)
+}
+
+data Warning { member: Member, tick: Int, gain: F64 }
+
+fn measure_warnings(hearings: [Hearing]) -> List<Warning> {
+  var synth = Synth(rate), warnings = List<Warning>()
+  for tick in 1..hearings.size - 9 {
+    _ = sing_tick(edit synth, hearings[tick - 1])
+    for seat, sound in hearings[tick].sounds {
+      if sound.mood() == :tired and hearings[tick - 1].sounds.get(seat)?.mood() == some(:easy) {
+        gain = hiss_gain(synth, hearings[tick..], seat)
+        warnings.push(Warning { member: Member.all[seat], tick, gain })
+      }
+    }
+  }
+
+  warnings
+}
+
+test "every warning stands out in an Evensong that nobody conducts" {
+  set_time_limit(120s)
+  var choir = Choir(:evensong), hearings = List<Hearing>()
+  for _ in 0..810 {
+    hearings.push(Hearing(choir))
+    choir.advance()
+  }
+
+  warnings = measure_warnings(hearings)
+  moments = warnings.map(warning => (warning.member, warning.tick))
+  expect warnings.size == 15 and moments.has((:abe, 452)) and moments.has((:dev, 642))
+  expect warnings.filter(warning => warning.gain <= 3.0) == []
+}
+
 test "a hole opens with a knock, and its note drops out of the sound" {
   var synth = Synth(rate), choir = Choir(:evensong)
   whole = listen(edit synth, Hearing(choir))
