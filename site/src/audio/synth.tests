@@ -1,5 +1,5 @@
-import ../rules/pitch { hertz }
-import ../rules/singer { first_strain }
+import ../rules/pitch { Pitch, hertz }
+import ../rules/singer { Mood, first_strain }
 import ./listening { hiss, level, power_at, rate, record }
 
 fn listen(edit synth: Synth, hearing: Hearing, after: F64 = 1.0, length: F64 = 0.5) -> List<F64> {
@@ -53,18 +53,93 @@ fn measure_warnings(hearings: [Hearing]) -> List<Warning> {
   warnings
 }
 
-test "every warning stands out in an Evensong that nobody conducts" {
-  set_time_limit(120s)
+fn untouched_evensong() -> List<Hearing> {
   var choir = Choir(:evensong), hearings = List<Hearing>()
   for _ in 0..810 {
     hearings.push(Hearing(choir))
     choir.advance()
   }
 
-  warnings = measure_warnings(hearings)
+  hearings
+}
+
+test "every warning stands out in an Evensong that nobody conducts" {
+  set_time_limit(120s)
+  warnings = measure_warnings(untouched_evensong())
   moments = warnings.map(warning => (warning.member, warning.tick))
   expect warnings.size == 15 and moments.has((:abe, 452)) and moments.has((:dev, 642))
   expect warnings.filter(warning => warning.gain <= 3.0) == []
+}
+
+// Dev tires at tick 642. Nine others have been tired for longer.
+test "a pause just before or after a singer tires doesn't cost them their warning" {
+  (hearings, pause) = (untouched_evensong(), each(640, 642, 643))
+  var synth = Synth(rate)
+  for hearing in hearings[620..pause] { _ = sing_tick(edit synth, hearing) }
+  _ = listen(edit synth, Hearing {})
+  for tick in pause..642 { _ = sing_tick(edit synth, hearings[tick]) }
+  expect hiss_gain(synth, hearings[max(pause, 642)..], Int(Member.dev)) > 3.0
+}
+
+const tiring_tick = 30
+type SceneTick = Int where 0 <= it < tiring_tick + 10
+
+// A singer takes up this mood at the tick `from`. They're at ease until then, unless they'll gasp.
+data Part { mood: Mood, from: SceneTick }
+
+fn Part.sound(self, pitch: Pitch, tick: Int) -> Sound {
+  match (@mood, tick >= @from) {
+    (:gasping, true) => :gasp
+    (:breathing, true) => :breath
+    (:tired, true) | (:gasping, false) => :tone(pitch, 100)
+    else => :tone(pitch, 0)
+  }
+}
+
+// Two seconds in which `member` tires at `tiring_tick`, while the others play their parts.
+fn scene(member: Member, parts: [Part], loudness: Loudness) -> List<Hearing> {
+  singers = Choir(:vault).singers
+  List.filled_by(tiring_tick + 10, tick => {
+    var sounds = singers.map(singer => parts[Int(singer.member)].sound(singer.pitch, tick))
+    sounds[Int(member)] =
+      :tone(singers[Int(member)].pitch, if tick < tiring_tick { 0 } else { first_strain })
+    Hearing { sounds, loudness }
+  })
+}
+
+fn gain_among(member: Member, parts: [Part], loudness: Loudness) -> F64 {
+  hearings = scene(member, parts, loudness)
+  var synth = Synth(rate)
+  for hearing in hearings[..tiring_tick] { _ = sing_tick(edit synth, hearing) }
+  hiss_gain(synth, hearings[tiring_tick..], Int(member))
+}
+
+test "a warning stands out, whatever each of the others is doing" (
+  member: Member,
+  parts: [Part; 12],
+  loudness: Loudness,
+) {
+  set_time_limit(120s)
+
+  // Singers who tire within half a second of each other may be heard as one warning.
+  apart =
+    parts.map(part => if part.mood == :tired { Part { ..part, from: part.from / 2 } } else { part })
+  expect gain_among(member, apart, loudness) > 3.0
+}
+
+test "a warning stands out when the other eleven are all spent, all breathing or all gasping" {
+  set_time_limit(120s)
+  (mood, from) = each(
+    (Mood.tired, 10),
+    (Mood.tired, 19),
+    (Mood.breathing, 15),
+    (Mood.gasping, 14),
+    (Mood.gasping, 28),
+    (Mood.gasping, 31),
+    (Mood.gasping, 34),
+  )
+  parts = List.filled(12, Part { mood, from })
+  expect gain_among(Member.all[each(0..12)], parts, each(Loudness.p, Loudness.ff)) > 3.0
 }
 
 test "a hole opens with a knock, and its note drops out of the sound" {
