@@ -3,8 +3,9 @@ import math { tau }
 import ../rules/choir { Choir }
 import ../rules/members { Member }
 import ../rules/singer { Loudness, Sound }
+import ./airflow { Balance }
 import ./hall { Hall }
-import ./voice { Voice }
+import ./voice { Voice, falter_ticks }
 
 const master_volume = 0.17
 const knock_seconds = 0.3
@@ -14,10 +15,20 @@ const knock_spacing = 0.05
 
 // All that there is to hear at one moment. With no sounds, the choir is silent. `knocks` counts all
 // that have come due since the page opened, so that none is lost if a Hearing is skipped.
-pub data Hearing { sounds: List<Sound> = [], loudness: Loudness = :p, knocks: Int = 0 }
+// `faltered` is the singers who tired a while ago, and mustn't warn again after a pause or a jump.
+pub data Hearing {
+  sounds: List<Sound> = [],
+  loudness: Loudness = :p,
+  knocks: Int = 0,
+  faltered: List<Member> = [],
+}
 
 pub fn Hearing.new(choir: Choir) -> Hearing {
-  Hearing { sounds: choir.singers.map(singer => singer.sound()), loudness: choir.loudness() }
+  Hearing {
+    sounds: choir.singers.map(singer => singer.sound()),
+    loudness: choir.loudness(),
+    faltered: Member.all.filter(member => choir.singer(member).warned_ticks >= falter_ticks),
+  }
 }
 
 pub type Synth {
@@ -34,13 +45,20 @@ pub fn Synth.new(rate: F64) -> Synth {
 }
 
 pub fn Synth.play(edit self, hearing: Hearing) {
-  for seat, edit voice in @voices { voice.make(hearing.sounds.get(seat)) }
+  for seat, edit voice in @voices {
+    voice.make(hearing.sounds.get(seat), has_faltered: hearing.faltered.has(Member.all[seat]))
+  }
+
   @hearing = hearing
 }
 
 // Fills a silent block with stereo samples, left and right in turn.
 pub fn Synth.fill(edit self, edit block: [F32]) {
-  for edit voice in @voices { voice.add_to(edit block, @hearing.loudness) }
+  balance = Balance(@voices.map(voice => voice.airflow()))
+  for edit voice in @voices {
+    voice.add_to(edit block, @hearing.loudness, balance: balance)
+  }
+
   @add_knock(edit block)
   @hall.add_to(edit block)
   for edit sample in block { sample = F32(soften(F64(sample) * master_volume)) }

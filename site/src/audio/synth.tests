@@ -23,13 +23,16 @@ fn sing_tick(edit synth: Synth, hearing: Hearing) -> List<F64> {
 }
 
 // README.md's measure of a warning: the hiss of the next half second, over what it would have been
-// had this singer stayed fresh. `coming` has a Hearing for each tick.
-fn hiss_gain(synth: Synth, coming: [Hearing], seat: Int) -> F64 {
+// had these singers stayed fresh. `coming` has a Hearing for each tick.
+fn hiss_gain(synth: Synth, coming: [Hearing], seats: [Int]) -> F64 {
   var real = copy synth, imagined = copy synth, tired = List<F64>(), fresh = List<F64>()
   for hearing in coming[..10] {
     tired.append(sing_tick(edit real, hearing))
     var spared = copy hearing
-    if hearing.sounds[seat] is :tone(pitch, _) { spared.sounds[seat] = :tone(pitch, 0) }
+    for seat in seats {
+      if hearing.sounds[seat] is :tone(pitch, _) { spared.sounds[seat] = :tone(pitch, 0) }
+    }
+
     fresh.append(sing_tick(edit imagined, spared))
   }
 
@@ -38,15 +41,23 @@ fn hiss_gain(synth: Synth, coming: [Hearing], seat: Int) -> F64 {
 
 data Warning { member: Member, tick: Int, gain: F64 }
 
+fn tiring_at(hearings: [Hearing], tick: Int) -> List<Int> {
+  (before, now) = (hearings[tick - 1].sounds, hearings[tick].sounds)
+  List
+    .filled_by(12, seat => seat)
+    .filter(seat => before[seat].mood() == :easy and now[seat].mood() == :tired)
+}
+
+// Each singer is measured along with any who tire within half a second of them.
 fn measure_warnings(hearings: [Hearing]) -> List<Warning> {
   var synth = Synth(rate), warnings = List<Warning>()
   for tick in 1..hearings.size - 9 {
     _ = sing_tick(edit synth, hearings[tick - 1])
-    for seat, sound in hearings[tick].sounds {
-      if sound.mood() == :tired and hearings[tick - 1].sounds.get(seat)?.mood() == some(:easy) {
-        gain = hiss_gain(synth, hearings[tick..], seat)
-        warnings.push(Warning { member: Member.all[seat], tick, gain })
-      }
+    for seat in tiring_at(hearings, tick) {
+      company =
+        List.filled_by(19, step => tick - 9 + step).flat_map(near => tiring_at(hearings, near))
+      gain = hiss_gain(synth, hearings[tick..], company)
+      warnings.push(Warning { member: Member.all[seat], tick, gain })
     }
   }
 
@@ -78,7 +89,14 @@ test "a pause just before or after a singer tires doesn't cost them their warnin
   for hearing in hearings[620..pause] { _ = sing_tick(edit synth, hearing) }
   _ = listen(edit synth, Hearing {})
   for tick in pause..642 { _ = sing_tick(edit synth, hearings[tick]) }
-  expect hiss_gain(synth, hearings[max(pause, 642)..], Int(Member.dev)) > 3.0
+  expect hiss_gain(synth, hearings[max(pause, 642)..], [Int(Member.dev)]) > 3.0
+}
+
+test "resuming doesn't repeat the warnings of singers who tired earlier" {
+  var synth = Synth(rate)
+  hearing = untouched_evensong()[630]
+  resumed = listen(edit synth, hearing, after: 0.0)
+  expect hiss(resumed) < hiss(listen(edit synth, hearing))
 }
 
 const tiring_tick = 30
@@ -111,7 +129,7 @@ fn gain_among(member: Member, parts: [Part], loudness: Loudness) -> F64 {
   hearings = scene(member, parts, loudness)
   var synth = Synth(rate)
   for hearing in hearings[..tiring_tick] { _ = sing_tick(edit synth, hearing) }
-  hiss_gain(synth, hearings[tiring_tick..], Int(member))
+  hiss_gain(synth, hearings[tiring_tick..], [Int(member)])
 }
 
 test "a warning stands out, whatever each of the others is doing" (
@@ -140,6 +158,49 @@ test "a warning stands out when the other eleven are all spent, all breathing or
   )
   parts = List.filled(12, Part { mood, from })
   expect gain_among(Member.all[each(0..12)], parts, each(Loudness.p, Loudness.ff)) > 3.0
+}
+
+// This is the hardest crowd that has been found.
+test "a warning stands out when some are spent, and the rest have only just gasped" {
+  parts = List.filled_by(12, seat => {
+    if seat % 3 == 0 { Part { mood: :tired, from: 19 } } else { Part { mood: :gasping, from: 22 } }
+  })
+
+  expect gain_among(Member.all[each(0..12)], parts, each(Loudness.p, Loudness.ff)) > 3.0
+}
+
+// The power from a little above a note down to where a failing voice sags.
+fn power_near(samples: [F64], pitch: Pitch) -> F64 {
+  List.filled_by(16, step => power_at(samples, hertz(F64(pitch) + 0.2 - 0.1 * F64(step)))).sum()
+}
+
+// Gives the half second of the warning, and the highest sample in either channel.
+fn hear_scene(hearings: [Hearing]) -> (List<F64>, F32) {
+  var synth = Synth(rate), warning = List<F64>(), peak = F32(0.0)
+  for tick, hearing in hearings {
+    synth.play(hearing)
+    samples = record(0.05, (edit block) => {
+      synth.fill(edit block)
+      for sample in block { peak = max(peak, sample.abs()) }
+    })
+
+    if tick >= tiring_tick { warning.append(samples) }
+  }
+
+  (warning, peak)
+}
+
+test "the chord is heard through a warning, or through twelve at once, and nothing clips" {
+  set_time_limit(120s)
+  parts = List.filled(12, Part { mood: :tired, from: each(10, tiring_tick) })
+  hearings =
+    scene(each(Member.abe, Member.felix, Member.lucia), parts, each(Loudness.p, Loudness.ff))
+  (warning, peak) = hear_scene(hearings)
+  (fresh, _) = hear_scene(List.filled(hearings.size, hearings[0]))
+  expect peak < 0.85 and level(warning) < 1.5 * level(fresh)
+  for pitch in Choir(:vault).chord().notes() {
+    expect power_near(warning, pitch) > power_near(fresh, pitch) / 4.0
+  }
 }
 
 test "a hole opens with a knock, and its note drops out of the sound" {

@@ -4,23 +4,28 @@ import ../rules/members { Member }
 import ../rules/pitch { hertz }
 import ../rules/singer { Loudness, Sound, breath_ticks }
 import ../rules/ticks { ticks_per_second }
+import ./airflow { Airflow, Balance }
 import ./signals { ease }
 import ./throat { Posture, Throat }
 
 // How far a voice has sagged when it gives out, in semitones.
 const deepest_sag = 0.65
+pub const falter_ticks = ticks_per_second / 2
+const falter_seconds = F64(falter_ticks) / F64(ticks_per_second)
 const pant_seconds = 0.8
 const breath_seconds = F64(breath_ticks) / F64(ticks_per_second)
 
-// `age` is the seconds since the voice began to sing, tire, breathe or gasp. The fields after it
-// trail what the rules say, so that nothing jumps.
+// `age` is the seconds since the voice began to sing, tire, breathe or gasp. The fields from
+// `pitch` on trail what the rules say, so that nothing jumps.
 pub type Voice {
   member: Member,
   rate: F64,
   throat: Throat,
   sound: Sound? = none,
+  is_newly_tired: Bool = false,
   clock: F64 = 0.0,
   age: F64 = 0.0,
+  falter_age: F64 = falter_seconds,
   pitch: F64 = 60.0,
   strain: F64 = 0.0,
   tone: F64 = 0.0,
@@ -33,16 +38,24 @@ pub fn Voice.new(member: Member, rate: F64) -> Voice {
   Voice { member, rate, throat: Throat(rate, 0.95 + 0.022 * F64(Int(member)), seed) }
 }
 
-pub fn Voice.make(edit self, sound: Sound?) {
+pub fn Voice.make(edit self, sound: Sound?, has_faltered: Bool = false) {
+  is_newly_tired = sound?.mood() == some(:tired) and not has_faltered
+  if is_newly_tired and not @is_newly_tired { @falter_age = 0.0 }
+  @is_newly_tired = is_newly_tired
   if sound?.mood() != @sound?.mood() { @age = 0.0 }
   if sound is some(:tone(pitch, _)) and @sound is not some(:tone(_, _)) { @pitch = F64(pitch) }
   @sound = sound
 }
 
 // Adds the voice to a few milliseconds of stereo samples, from where its singer stands.
-pub fn Voice.add_to(edit self, edit block: [F32], loudness: Loudness) {
+pub fn Voice.add_to(
+  edit self,
+  edit block: [F32],
+  loudness: Loudness,
+  balance: Balance = Balance {},
+) {
   frames = block.size / 2
-  @glide(F64(frames) / @rate, loudness)
+  @glide(F64(frames) / @rate, loudness, balance)
   @throat.shape(@posture(), frames)
   angle = (0.12 + 0.76 * F64(Int(@member)) / 11.0) * pi / 2.0
   (left, right) = (angle.cos(), angle.sin())
@@ -53,11 +66,12 @@ pub fn Voice.add_to(edit self, edit block: [F32], loudness: Loudness) {
   }
 }
 
-fn Voice.glide(edit self, elapsed: F64, loudness: Loudness) {
+fn Voice.glide(edit self, elapsed: F64, loudness: Loudness, balance: Balance) {
   @clock += elapsed
   @age += elapsed
+  @falter_age += elapsed
   @force = ease(@force, F64(Int(loudness)) / F64(Int(Loudness.ff)), elapsed, 0.6)
-  @air = ease(@air, @airflow(), elapsed, 0.02)
+  @air = ease(@air, balance.mix(@airflow()), elapsed, 0.02)
   if @sound is some(:tone(pitch, strain)) {
     @pitch = ease(@pitch, F64(pitch), elapsed, 0.05 + 0.04 * @quirk())
     @strain = ease(@strain, F64(strain) / 100.0, elapsed, 0.08)
@@ -68,17 +82,21 @@ fn Voice.glide(edit self, elapsed: F64, loudness: Loudness) {
   }
 }
 
-fn Voice.airflow(self) -> F64 {
-  match @sound else return 0.0 {
-    :tone(_, _) => 0.015 + 0.7 * @strain + 0.9 * @falter()
-    :breath => 0.3 * swell(@age, breath_seconds)
-    :gasp => 2.0 * swell(@age, 0.45) + 1.3 * swell(@age.floor_mod(pant_seconds), 0.6) / (1.0 + @age)
+pub fn Voice.airflow(self) -> Airflow {
+  sound = @sound else return Airflow {}
+  match sound {
+    :tone(_, _) => Airflow { leak: 0.015 + 0.7 * @strain, falter: @falter() }
+    :breath => Airflow { intake: 0.3 * swell(@age, breath_seconds) }
+    :gasp => {
+      panting = 1.3 * swell(@age.floor_mod(pant_seconds), 0.6) / (1.0 + @age)
+      Airflow { intake: 2.0 * swell(@age, 0.45) + panting }
+    }
   }
 }
 
 // A voice catches for a moment as it tires, which draws the ear to it.
 fn Voice.falter(self) -> F64 {
-  if @sound?.mood() == some(:tired) { swell(@age, 0.35) } else { 0.0 }
+  if @sound?.mood() == some(:tired) { swell(@falter_age, falter_seconds) } else { 0.0 }
 }
 
 fn Voice.posture(self) -> Posture {
@@ -94,7 +112,7 @@ fn Voice.posture(self) -> Posture {
     hiss: match @sound {
       some(:breath) => 1100.0 + 350.0 * min(@age, breath_seconds)
       some(:gasp) => 1000.0 + 2000.0 * @age.floor_mod(pant_seconds)
-      else => 3000.0
+      else => 3000.0 + 1500.0 * @falter()
     },
     openness: @force,
   }

@@ -21,6 +21,22 @@ test "a fresh voice is in tune, and a tired one is flat and breathy" {
   expect hiss(spent) > 2.0 * hiss(tired)
 }
 
+test "the strongest warning is still the singer's note, flat, with breath and no whistle" {
+  member = Member.all[each(0..12)]
+  pitch = member.lowest + 4
+  var voice = Voice(member, rate)
+  _ = listen(edit voice, :tone(pitch, 0))
+  voice.make(:tone(pitch, 40))
+  balance = Balance(List.filled(11, Airflow { leak: 1.0, intake: 3.0 }))
+  warning = record(0.5, (edit block) => voice.add_to(edit block, :p, balance: balance))
+  expect -100 <= cents_off(warning, pitch) <= -50
+
+  // A whistle would put much of the power at one frequency.
+  spectrum =
+    List.filled_by(60, step => power_at(warning[11_000..12_000], 3000.0 + 50.0 * F64(step)))
+  expect spectrum.all(power => power < spectrum.sum() / 5.0)
+}
+
 test "breathing in makes a noise, but no note" {
   var voice = Voice(:hana, rate)
   sung = listen(edit voice, :tone(69, 0))
