@@ -1,6 +1,10 @@
 // Nothing that has to be read or conducted is cut off.
 import test_tabs { BoundingBox, BrowserTab, css, open_tab, wait }
-import ../helpers { conduct }
+import ../helpers { conduct, singer }
+import ../rules/coach { advise }
+import ../rules/link
+import ../rules/pieces { Piece }
+import ../rules/recording { Recording }
 
 with test_tabs
 
@@ -34,4 +38,63 @@ test "the headings of a long performance aren't cut off" {
   set_time_limit(240s)
   tab = open_tab("/{long_link}")
   expect not tab.overflows_horizontally(css(".headings span"))
+}
+
+test "on any screen, all that a conductor needs is in view, with singers at the ends of the range" {
+  set_time_limit(120s)
+  (width, height) = each((844, 390), (844, 300), (568, 320), (1280, 470), (320, 568), (1280, 800))
+  tab = conduct()
+
+  // The line is at its longest when it has no advice to give.
+  tab.click("Hints")
+  tab.resize(width, height)
+  screen = BoundingBox { x: 0.0, y: 0.0, width: F64(width), height: F64(height) }
+  (stage, risers) = (tab.bounding_box(css(".stage")), tab.bounding_box(css("#risers")))
+  needs = tab.bounding_boxes(css("header button, .podium, .stage, #hint, footer label"))
+  expect needs.filter(box => not is_inside(box, screen)) == []
+  expect needs.all(box => needs.count(other => other.overlaps(box)) == 1)
+  for (member, y) in [(Member.abe, risers.height + 40.0), (Member.lucia, -20.0)] {
+    tab.hover(singer(member))
+    tab.pointer_down()
+    tab.point_at(css("#risers"), 0.0, y)
+    expect tab.bounding_boxes(css(".singer > *")).filter(box => not is_inside(box, stage)) == []
+    tab.pointer_up()
+  }
+}
+
+fn coached_link(piece: Piece, length: Int) -> Text {
+  var recording = Recording(piece)
+  for tick in 0..length {
+    if tick % 5 == 0 and advise(recording.choir) is some(advice) {
+      _ = recording.give(advice.cue())
+    }
+
+    if tick == length - 1 {
+      for member in Member.all { _ = recording.give(:breathe(member)) }
+    }
+
+    recording.advance()
+  }
+
+  link.write(recording)
+}
+
+test "a review of any length, on any screen, has headings and times that can be read in full" {
+  set_time_limit(240s)
+  (piece, length) = each(
+    (Piece.evensong, 1),
+    (Piece.evensong, 1401),
+    (Piece.aurora, 900),
+    (Piece.vault, 1600),
+    (Piece.vault, 3200),
+    (Piece.aurora, 3201),
+    (Piece.evensong, 16_100),
+  )
+  tab = open_tab("/#{coached_link(piece, length)}")
+  for width in [320, 390, 600, 844, 1280, 1600] {
+    tab.resize(width, 800)
+    wait(0.1s)
+    expect tab.texts(css(".headings span")).any(text => not text.is_empty())
+    expect not tab.overflows_horizontally(css(".headings, .headings span, td"))
+  }
 }
