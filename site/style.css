@@ -13,6 +13,7 @@
   --tired: #ffa62b;
   --hole: #ff5d6c;
   --motion: paused;
+  --least-stage-height: 300px;
 }
 
 /* The look's grays give way to the stage's violet. */
@@ -51,3 +52,11 @@ h1 { margin: 0 auto 0 0; color: var(--gold); font-size: clamp(1.1rem, 4vw, 1.6re
 .figures { display: flex; gap: clamp(14px, 2vw, 28px); margin: 0; font: clamp(1.1rem, 4vw, 1.7rem) / 1.15 var(--font-heading); white-space: nowrap }
 .figures dt { color: var(--muted-foreground); font: 0.75rem var(--font-sans) }
 .figures dd { margin: 0; font-variant-numeric: lining-nums tabular-nums }
+
+/* Nobody can scroll while conducting, so the stage shrinks to what's left of the screen. */
+main.performing { --least-stage-height: 0; height: 100dvh }
+
+@media (height < 480px) {
+  main.performing { gap: 2px; padding-block: 4px 0 }
+  .performing .figures { font-size: 1.1rem }
+}

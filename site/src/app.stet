@@ -13,7 +13,7 @@ import ./views/review { Review }
 with Speakers = BrowserSpeakers {}
 
 view Page() {
-  <main class="dark" class.moving={session.is_sounding} on.keydown={keys.press(event)}>
+  <main class="dark" class.performing={session.is_under_way} class.moving={session.is_sounding} on.keydown={keys.press(event)}>
     <header>
       <h1>"The Unbroken Chord"</h1>
       <Controls/>
@@ -50,7 +50,7 @@ view Controls() {
     <Icon name={icons.circle_question_mark}/><span class="wide-only">"How to conduct"</span>
   </button>
   if @shows_help { <Help on.close={@shows_help = false}/> }
-  if session.phase is :conducting | :paused {
+  if session.is_under_way {
     <button
       class="ghost"
       aria-label={if session.is_sounding { "Pause" } else { "Resume" }}

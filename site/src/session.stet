@@ -22,6 +22,7 @@ pub var playhead: Size = 0
 
 var knocks = 0
 
+pub live is_under_way = @phase is :conducting | :paused
 pub live is_over = @phase is :reviewing | :replaying
 pub live takes_cues = @phase == :conducting and @conductor == :player
 pub live is_sounding = @phase is :conducting | :replaying

@@ -7,3 +7,8 @@ footer { display: flex; flex: none; align-items: center; gap: 12px; height: 2.5r
 label { flex: none; margin: 0 }
 #hint { flex: 1; margin: 0; color: var(--muted-foreground); font: italic clamp(0.9rem, 2.4vw, 1.25rem) / 1.2 var(--font-heading); text-align: center }
 #hint.advising { color: var(--foreground) }
+
+@media (height < 480px) {
+  footer { height: 2.25rem }
+  #hint { font-size: 0.9rem }
+}

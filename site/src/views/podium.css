@@ -21,3 +21,7 @@ li[aria-current] { flex: 1.8; color: var(--gold); font-size: clamp(1.1rem, 4vw, 
 @media (width < 1100px) {
   li:not([aria-current]) { display: none }
 }
+
+@media (height < 480px) {
+  li[aria-current] { font-size: 1.3rem }
+}

@@ -2,7 +2,7 @@
   container: stage / size;
   position: relative;
   flex: 1;
-  min-height: 300px;
+  min-height: var(--least-stage-height);
   overflow: hidden;
   border: 1px solid var(--edge);
   border-radius: 16px;
@@ -16,7 +16,7 @@
 #risers {
   --figure: min(5.8cqw, 11.5cqh);
   position: absolute;
-  inset: calc(var(--figure) * 0.35 + 6px) 8.2em calc(var(--figure) * 0.7 + 1.6em) 3.6em;
+  inset: calc(var(--figure) * 0.35 + 6px) 8.2em calc(var(--figure) * 0.88 + 1.1em) 3.6em;
   display: flex;
   font-size: clamp(11px, 3cqh, 17px);
 }
