@@ -31,13 +31,22 @@ test "the times of a long performance's holes aren't cut off" {
   set_time_limit(240s)
   tab = open_tab("/{long_link}")
   expect tab.texts(css("td:has(button)"))[1] == "11:40"
-  expect not tab.overflows_horizontally(css("td"))
+  for width in [1280, 390] {
+    tab.resize(width, 800)
+    expect not tab.overflows_horizontally(css("td"))
+    expect is_inside(tab.bounding_box(css("thead tr")), tab.bounding_box(css(".holes")))
+  }
 }
 
 test "the headings of a long performance aren't cut off" {
   set_time_limit(240s)
   tab = open_tab("/{long_link}")
   expect not tab.overflows_horizontally(css(".headings span"))
+  expect tab.texts(css(".headings span")) == List.filled_by(12, index => "Round {3 * index + 1}")
+
+  // Round 10 begins at 12:00.
+  (roll, tenth) = (tab.bounding_box(css(".roll")), tab.bounding_box(css("span", text: "Round 10")))
+  expect (tenth.x - roll.x - roll.width * 720.0 / 2951.0).abs() < 1.0
 }
 
 test "on any screen, all that a conductor needs is in view, with singers at the ends of the range" {

@@ -1,9 +1,10 @@
 // The whole performance at a glance. Each note is a band as thick as its voices, with its holes in
 // red.
-import ../rules/pieces { chord_ticks, round_ticks }
+import page
 import ../rules/pitch { note_name }
 import ../rules/recording { Recording }
 import ../rules/ticks { clock_text }
+import ./headings { choose_headings }
 import ./layout { depth }
 
 pub view Timeline(performance: Recording, playhead: Int, on.seek: Int) {
@@ -28,20 +29,21 @@ pub view Timeline(performance: Recording, playhead: Int, on.seek: Int) {
   </div>
 }
 
-// Names each chord, or in a long performance, each round.
 view Headings(performance: Recording) {
-  length = performance.length()
-  span = if length > 2 * round_ticks { round_ticks } else { chord_ticks }
+  var width = 0.0
+  live headings = choose_headings(performance.choir.piece, performance.length(), @width)
 
-  <div class="headings">
-    for index in 0..length.ceil_div(span) {
-      from = index * span
-      <span style.width="{F64(min(span, length - from)) * 100.0 / F64(length)}%">
-        if span == round_ticks {
-          "Round {index + 1}"
-        } else {
-          {performance.choir.piece.chord_at(from).name}
-        }
+  // The row is 1.7 ems high, which tells how large its text is.
+  task measure {
+    await page.watch_rect("#headings", found => {
+      if found is some(row) and row.height > 0.0 { @width = row.width / row.height * 1.7 }
+    })
+  }
+
+  <div id="headings" class="headings">
+    for index, heading in @headings key index {
+      <span style.width="{F64(heading.ticks) * 100.0 / F64(performance.length())}%">
+        {heading.text}
       </span>
     }
   </div>
