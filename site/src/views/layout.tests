@@ -107,3 +107,16 @@ test "a review of any length, on any screen, has headings and times that can be 
     expect not tab.overflows_horizontally(css(".headings, .headings span, td"))
   }
 }
+
+test "the singers can be seen on every screen, at any size" {
+  set_time_limit(120s)
+  tab = open_tab("/#evensong-100-20a")
+  for button in ["Pieces", "Begin", "Pause"] {
+    for (width, height) in [(390, 760), (844, 390), (1280, 800)] {
+      tab.resize(width, height)
+      expect tab.bounding_boxes(css(".figure")).count(box => box.width > 25.0) == 12
+    }
+
+    tab.click(button)
+  }
+}
