@@ -1,4 +1,4 @@
-.concert { position: relative; display: flex; flex: 1 }
+.concert { position: relative; display: flex; flex: 1; min-height: var(--least-stage-height) }
 .veil { position: absolute; inset: 0; z-index: 2; display: grid; place-content: center; justify-items: center; gap: 16px; background: #0d0b1ac0 }
 .veil h2 { margin: 0; font-size: 2rem; font-weight: 400 }
 

@@ -18,7 +18,7 @@ hgroup p { margin: 0 }
 .holes :global(tr > :last-child) { padding-inline-start: 12px }
 
 @media (width < 1000px) {
-  .encore { flex: none; flex-direction: column }
-  .holes { width: auto; height: 300px }
+  .encore { display: grid; flex: none; grid-auto-rows: 300px }
+  .holes { width: auto }
   .legend { margin-left: 0 }
 }

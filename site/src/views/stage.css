@@ -1,8 +1,8 @@
+/* The singers are sized by the stage's height, so whatever holds it has to give it a definite one. */
 .stage {
   container: stage / size;
   position: relative;
   flex: 1;
-  min-height: var(--least-stage-height);
   overflow: hidden;
   border: 1px solid var(--edge);
   border-radius: 16px;
