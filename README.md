@@ -42,8 +42,10 @@ These are only tested:
 - That a replay or a link gives the same performance.
 - That a round of each piece can be held with no hole and no gasp, at one cue in three quarters of a second.
 - What the page draws, the figures that it shows, and the pointer, touch and keys.
+- That all twelve singers and the hint are in view while you conduct, on screens down to 568 by 320.
+- That a review's times and headings can be read in full. The timeline names each chord, or past two rounds, each round. Where those won't fit, it gives times or every few rounds, and a last stretch that's too short has no heading.
 
-No test covers the last step, from the synthesizer to the speakers, or the notice that's shown if the browser has no sound. The built page's output was measured by hand in Chromium, but nobody has listened to it yet. Links hold cues and not sound, so changing a piece or the rates of breathing will change or break old ones.
+No test covers the last step, from the synthesizer to the speakers, or the notice that's shown if the browser has no sound. The built page's output, with its knocks and warnings, was measured by hand in Chromium, but nobody has listened to it yet. Links hold cues and not sound, so changing a piece or the rates of breathing will change or break old ones.
 
 ## The code
 
