@@ -13,7 +13,12 @@ import ./views/review { Review }
 with Speakers = BrowserSpeakers {}
 
 view Page() {
-  <main class="dark" class.performing={session.is_under_way} class.moving={session.is_sounding} on.keydown={keys.press(event)}>
+  <main
+    class="dark"
+    class.performing={session.is_under_way}
+    class.moving={session.is_sounding}
+    on.keydown={keys.press(event)}
+  >
     <header>
       <h1>"The Unbroken Chord"</h1>
       <Controls/>
