@@ -7,6 +7,12 @@ import ./singer { Loudness, Singer }
 
 pub type Cue = breathe(Member) | cross(Member, Pitch)
 
+pub spec fn Cue.member(self) -> Member {
+  match self {
+    :breathe(member) | :cross(member, _) => member
+  }
+}
+
 pub type Choir {
   pub readonly piece: Piece,
   pub readonly tick: Size = 0,
@@ -82,6 +88,31 @@ pub fn Choir.unclaimed_notes(self) -> List<Pitch> {
 
 // Returns false if the cue can't be followed.
 pub fn Choir.follow(edit self, cue: Cue) -> Bool {
+  spec was = (old self).singer(cue.member())
+
+  // Anyone who's singing may breathe, and anyone may cross to another open note in their range.
+  claim result == match cue {
+    :breathe(_) => was.activity == :singing
+    :cross(member, pitch) => @piece.is_open(pitch, @tick)
+      and member.lowest <= pitch <= member.highest
+      and pitch != was.pitch
+  }
+
+  // The singer does as they're told, and nobody else changes.
+  claim if result and cue is :breathe(member) {
+    @singer(member).activity == :breathing(40) and @singer(member).pitch == was.pitch
+  }
+
+  claim if result and cue is :cross(member, pitch) {
+    @singer(member).pitch == pitch
+      and @singer(member).activity == was.activity
+      and @singer(member).warned_ticks == was.warned_ticks
+  }
+
+  claim every seat, before in old @singers {
+    before.member == cue.member() or @singers[seat] == before
+  }
+
   claim result or self == old self
   claim @tick == old @tick and @piece == old @piece
   claim every seat in 0..12 {

@@ -25,8 +25,14 @@ pub fn Chord.lead(self, pitch: Pitch, next: Chord) -> Pitch {
   next.part(part) else pitch
 }
 
+pub spec fn Chord.lets_in(self, pitch: Pitch, next: Chord) -> Bool {
+  any index, part in @parts { part is none and next.part(index) == some(pitch) }
+}
+
 // The notes of the parts that rest in this chord and come in with the next.
 pub fn Chord.entering(self, next: Chord) -> List<Pitch> {
+  claim every pitch: Pitch { result.has(pitch) == @lets_in(pitch, next) }
+
   var notes = List<Pitch>()
   for index, part in @parts {
     if part is none and next.part(index) is some(pitch) { notes.push(pitch) }

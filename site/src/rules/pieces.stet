@@ -84,9 +84,17 @@ pub fn ticks_until_change(tick: Size) -> Int { chord_ticks - tick % chord_ticks 
 
 pub fn is_change_near(tick: Size) -> Bool { ticks_until_change(tick) <= notice_ticks }
 
+// A note is open while it's in the chord, and for the last six seconds before it enters.
+pub spec fn Piece.is_open(self, pitch: Pitch, tick: Size) -> Bool {
+  @chord_at(tick).parts.has(some(pitch))
+    or (tick % 200 >= 80 and @chord_at(tick).lets_in(pitch, @chords()[(tick / 200 + 1) % 8]))
+}
+
 // The notes that may be sung. A note that's about to enter opens early, since otherwise there would
 // be no way to have it covered when it comes.
 pub fn Piece.open_notes(self, tick: Size) -> List<Pitch> {
+  claim every pitch: Pitch { result.has(pitch) == @is_open(pitch, tick) }
+
   chord = @chord_at(tick)
   if not is_change_near(tick) { return chord.notes() }
   chord.notes() + chord.entering(@chord_after(tick))
