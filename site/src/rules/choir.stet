@@ -3,7 +3,7 @@ import ./chord { Chord }
 import ./members { Member }
 import ./pieces { Piece, chord_ticks }
 import ./pitch { Pitch }
-import ./singer { Loudness, Singer }
+import ./singer { Loudness, Singer, full_air }
 
 pub type Cue = breathe(Member) | cross(Member, Pitch)
 
@@ -20,6 +20,29 @@ pub type Choir {
 }
   claim @singers.size == 12
   claim every seat in 0..12 { Int(@singers[seat].member) == seat }
+  // Whatever cues and changes come meanwhile, nobody comes back early, late or short of air.
+  claim every method {
+    every member: Member { keeps_to_time(old self, self, member) }
+  }
+
+// The tick at which a singer who's breathing in will sing again, and the air that they'll have.
+spec fn Choir.comeback(self, member: Member) -> (Int, Int)? {
+  match @singer(member).activity {
+    :singing => none
+    :breathing(left) => (@tick + left, full_air)
+    :gasping(left) => (@tick + left, full_air / 2)
+  }
+}
+
+// A breath is set for two seconds as it begins, and a gasp for four. That stands until it's due.
+spec fn keeps_to_time(before: Choir, after: Choir, member: Member) -> Bool {
+  singer = after.singer(member)
+  match before.comeback(member) {
+    none => singer.activity is :singing | :breathing(40) | :gasping(80)
+    some((due, _)) if after.tick < due => after.comeback(member) == before.comeback(member)
+    some((due, air)) => after.tick == due and singer.activity == :singing and singer.air == air
+  }
+}
 
 pub fn Choir.new(piece: Piece) -> Choir {
   notes = piece.first_notes()
@@ -139,6 +162,18 @@ pub fn Choir.advance(edit self) {
     if before.is_singing() {
       @singers[seat].air == max(0, before.air - before.drain(old @loudness()))
     }
+  }
+
+  // They go on singing until their air runs out, and then gasp.
+  claim every seat, before in old @singers {
+    if before.is_singing() {
+      @singers[seat].activity == if @singers[seat].air == 0 { :gasping(80) } else { :singing }
+    }
+  }
+
+  // Nobody leaves their note unasked, except at a change of chord.
+  claim every seat, before in old @singers {
+    @tick % 200 == 0 or @singers[seat].pitch == before.pitch
   }
 
   // A warning grows only by a tick that was sung tired.

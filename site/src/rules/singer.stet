@@ -55,6 +55,7 @@ pub type Singer {
   pub readonly warned_ticks: Size = 0,
 }
   claim @member.lowest <= @pitch <= @member.highest
+  claim if @activity == :singing { @air > 0 }
   claim if @activity != :singing or @air > tired_air { @warned_ticks == 0 }
   // The last quarter of the air can't be spent faster than the warning is given.
   claim if @activity == :singing { @air + (@warned_ticks + 1) * fastest_drain > tired_air }
@@ -73,6 +74,7 @@ pub fn Singer.sings(self, pitch: Pitch) -> Bool { @is_singing() and @pitch == pi
 
 pub fn Singer.sound(self) -> Sound {
   claim (result is :tone(_, _)) == (@activity == :singing)
+  claim (result == :gasp) == (@activity is :gasping(_))
   claim if result is :tone(pitch, strain) {
     pitch == @pitch
       and @member.lowest <= pitch <= @member.highest
@@ -140,6 +142,15 @@ pub fn Singer.advance(edit self, loudness: Loudness) {
   claim (@sound() == :gasp and old @sound() != :gasp) == (was_singing and @air == 0)
   claim if was_singing and not @is_singing() { old @warned_ticks >= shortest_warning }
   claim @warned_ticks == if old @is_tired() and @is_singing() { old @warned_ticks + 1 } else { 0 }
+
+  // A breath ends with full lungs. A gasp lasts four seconds, and ends with half.
+  claim match old @activity {
+    :singing => @activity == if @air == 0 { :gasping(80) } else { :singing }
+    :breathing(1) => @activity == :singing and @air == full_air
+    :gasping(1) => @activity == :singing and 2 * @air == full_air
+    :breathing(left) => @activity == :breathing(left - 1)
+    :gasping(left) => @activity == :gasping(left - 1)
+  }
 
   match @activity {
     :singing => @spend_air(loudness)
