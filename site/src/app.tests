@@ -1,4 +1,4 @@
-import test_tabs { css, open_tab, wait }
+import test_tabs { becomes_true, css, open_tab, wait }
 import ./helpers { FakeSpeakers, conduct, heard, singer }
 
 with test_tabs, Speakers = FakeSpeakers {}
@@ -42,6 +42,22 @@ test "a singer who's left alone looks and sounds tired, and then gasps" {
   wait(9s)
   expect tab.name_of(singer(:hana)) == "Hana, E4, gasping"
   expect heard().sounds[7] == :gasp
+}
+
+test "a slow page still gives the speakers the start of a warning, and does so again in a replay" {
+  set_time_limit(120s)
+  tab = conduct()
+  tab.set_frame_rate(1)
+  for buttons in [["Finish", "Hear it again"][..], []] {
+    expect becomes_true(40s, () => heard().sounds[7].mood() == :tired)
+    expect tab.name_of(singer(:hana)) == "Hana, F4, tired" and heard().faltered == []
+    wait(2s)
+    expect heard().faltered == [:hana]
+
+    // The replay would otherwise have ended, and fallen silent, at that very tick.
+    wait(1s)
+    for button in buttons { tab.click(button) }
+  }
 }
 
 test "a change is announced beside its string" {

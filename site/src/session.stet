@@ -120,7 +120,7 @@ fn pass_tick() {
 task keep_time {
   run while @is_sounding
 
-  var beat = Metronome {}
+  var beat = Metronome()
   loop {
     due = await beat.next_frame()
     for _ in 0..due { pass_tick() }

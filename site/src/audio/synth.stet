@@ -23,7 +23,18 @@ pub data Hearing {
   faltered: List<Member> = [],
 }
 
+// Each singer's own sound is in their own seat. Only those who have sounded tired for half a second
+// count as having warned.
+pub spec fn Hearing.is_of(self, choir: Choir) -> Bool {
+  @sounds.size == 12 and @loudness == choir.loudness() and every singer in choir.singers {
+    @sounds[Int(singer.member)] == singer.sound()
+      and @faltered.has(singer.member) == (singer.warned_ticks >= 10)
+  }
+}
+
 pub fn Hearing.new(choir: Choir) -> Hearing {
+  claim result.is_of(choir)
+
   Hearing {
     sounds: choir.singers.map(singer => singer.sound()),
     loudness: choir.loudness(),
@@ -39,12 +50,32 @@ pub type Synth {
   knocks_begun: Int = 0,
   knock_age: F64 = knock_seconds,
 }
+  // Each singer has a voice of their own, which holds the sound that it was last given.
+  claim @voices.size == 12
+  claim every seat, voice in @voices {
+    Int(voice.member) == seat and voice.sound == @hearing.sounds.get(seat)
+  }
 
 pub fn Synth.new(rate: F64) -> Synth {
   Synth { rate, voices: Member.all.map(member => Voice(member, rate)), hall: Hall(rate) }
 }
 
 pub fn Synth.play(edit self, hearing: Hearing) {
+  claim @hearing == hearing
+
+  // A singer who has only just tired begins their warning, unless they were sounding tired already.
+  claim every choir: Choir {
+    if hearing.is_of(choir) {
+      every seat, singer in choir.singers {
+        if singer.is_tired()
+            and singer.warned_ticks < 10
+            and not (old @voices)[seat].is_strained() {
+          @voices[seat].falter_age == 0.0
+        }
+      }
+    }
+  }
+
   for seat, edit voice in @voices {
     voice.make(hearing.sounds.get(seat), has_faltered: hearing.faltered.has(Member.all[seat]))
   }
@@ -54,6 +85,8 @@ pub fn Synth.play(edit self, hearing: Hearing) {
 
 // Fills a silent block with stereo samples, left and right in turn.
 pub fn Synth.fill(edit self, edit block: [F32]) {
+  claim @hearing == old @hearing
+
   balance = Balance(@voices.map(voice => voice.airflow()))
   for edit voice in @voices {
     voice.add_to(edit block, @hearing.loudness, balance: balance)

@@ -18,20 +18,23 @@ const breath_seconds = F64(breath_ticks) / F64(ticks_per_second)
 // `age` is the seconds since the voice began to sing, tire, breathe or gasp. The fields from
 // `pitch` on trail what the rules say, so that nothing jumps.
 pub type Voice {
-  member: Member,
+  pub readonly member: Member,
   rate: F64,
   throat: Throat,
-  sound: Sound? = none,
+  pub readonly sound: Sound? = none,
   is_newly_tired: Bool = false,
   clock: F64 = 0.0,
   age: F64 = 0.0,
-  falter_age: F64 = falter_seconds,
+  pub readonly falter_age: F64 = falter_seconds,
   pitch: F64 = 60.0,
   strain: F64 = 0.0,
   tone: F64 = 0.0,
   air: F64 = 0.0,
   force: F64 = 0.0,
 }
+  claim if @is_newly_tired { @is_strained() }
+
+pub spec fn Voice.is_strained(self) -> Bool { @sound is some(:tone(_, 1..=100)) }
 
 pub fn Voice.new(member: Member, rate: F64) -> Voice {
   seed = u32(Int(member) + 1) *% 2_654_435_761
