@@ -130,6 +130,17 @@ task keep_time {
 task sing {
   restart on @hearing
 
+  // The speakers get the choir that's on the stage, or silence, and every knock that has come due.
+  claim Speakers.play called
+  claim before Speakers.play(played) {
+    played.knocks == @knocks
+      and if @phase is :conducting | :replaying {
+        played.is_of(@on_stage)
+      } else {
+        played.sounds.is_empty()
+      }
+  }
+
   Speakers.play(@hearing)
 }
 
