@@ -1,5 +1,5 @@
 // The whole choir at one moment of a piece.
-import ./chord { Chord }
+import ./chord { Chord, are_distinct }
 import ./members { Member }
 import ./pieces { Piece, chord_ticks }
 import ./pitch { Pitch }
@@ -74,7 +74,11 @@ pub fn Choir.step(self, member: Member, is_up: Bool) -> Cue? {
   Cue.cross(member, try to)
 }
 
-pub fn Choir.voices_on(self, pitch: Pitch) -> Size { @singers.count(singer => singer.sings(pitch)) }
+pub fn Choir.voices_on(self, pitch: Pitch) -> Size {
+  claim (result > 0) == is_heard(pitch, @singers)
+
+  @singers.count(singer => singer.sings(pitch))
+}
 
 // This goes by what a listener hears, and not by where the singers stand.
 spec fn is_heard(pitch: Pitch, singers: [Singer]) -> Bool {
@@ -82,6 +86,7 @@ spec fn is_heard(pitch: Pitch, singers: [Singer]) -> Bool {
 }
 
 pub fn Choir.missing_notes(self) -> List<Pitch> {
+  claim are_distinct(result)
   claim every pitch: Pitch {
     result.has(pitch) == (@chord().notes().has(pitch) and not is_heard(pitch, @singers))
   }

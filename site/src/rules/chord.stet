@@ -3,8 +3,9 @@ import ./pitch { Pitch, note }
 import ./singer { Loudness }
 
 // A part is one line of the harmony, and has the same position in each chord of a piece. It's none
-// while that line rests.
+// while that line rests. No two parts share a note, or its holes would be listed twice.
 pub data Chord { name: Text, parts: List<Pitch?>, loudness: Loudness }
+  where every later, part in parts { part is none or not parts[..later].has(part) }
 
 // Reads notes that are written from the bottom up, with a dash for a rest, as in "F2 C3 - A3".
 pub fn Chord.new(name: Str, notes: Str, loudness: Loudness) -> Chord {
@@ -12,9 +13,16 @@ pub fn Chord.new(name: Str, notes: Str, loudness: Loudness) -> Chord {
   Chord { name, parts, loudness }
 }
 
+pub spec fn are_distinct(notes: [Pitch]) -> Bool {
+  every later in 0..notes.size {
+    every earlier in 0..later { notes[earlier] != notes[later] }
+  }
+}
+
 // The notes that the chord requires.
 pub fn Chord.notes(self) -> List<Pitch> {
   claim every pitch: Pitch { result.has(pitch) == @parts.has(some(pitch)) }
+  claim are_distinct(result)
 
   @parts.filter_map(part => part)
 }

@@ -13,8 +13,26 @@ pub spec fn is_marked(holes: [Hole], pitch: Pitch, tick: Int) -> Bool {
   any hole in holes { hole.pitch == pitch and hole.from <= tick < hole.to }
 }
 
+// A note goes missing when it's missing now, and wasn't a tick ago.
+pub spec fn goes_missing(holes: [Hole], pitch: Pitch, tick: Int) -> Bool {
+  is_marked(holes, pitch, tick) and not is_marked(holes, pitch, tick - 1)
+}
+
+// No hole is listed twice or in two pieces, and none runs past `end`.
+pub spec fn are_tidy(holes: [Hole], end: Int) -> Bool {
+  every index, hole in holes {
+    0 <= hole.from and hole.to <= end and every earlier in 0..index {
+      holes[earlier].pitch != hole.pitch or holes[earlier].to < hole.from
+    }
+  }
+}
+
 // Marks each note that the choir is missing now. `before` is the singers as they were a tick ago.
 pub fn mark_holes(edit holes: List<Hole>, choir: Choir, before: [Singer]) {
+  proved require are_tidy(holes, choir.tick)
+  claim are_tidy(holes, choir.tick + 1)
+  claim holes.size >= old holes.size
+  claim every index, hole in holes { (hole.from == choir.tick) == (index >= old holes.size) }
   claim every pitch: Pitch, tick: Int {
     is_marked(holes, pitch, tick)
       == (is_marked(old holes, pitch, tick)
@@ -23,6 +41,10 @@ pub fn mark_holes(edit holes: List<Hole>, choir: Choir, before: [Singer]) {
 
   missing = choir.missing_notes()
   for done, note in missing {
+    invariant are_tidy(holes, choir.tick + 1)
+    invariant every hole in holes { hole.to <= choir.tick or missing[..done].has(hole.pitch) }
+    invariant holes.size >= old holes.size
+    invariant every index, hole in holes { (hole.from == choir.tick) == (index >= old holes.size) }
     invariant every pitch: Pitch, tick: Int {
       is_marked(holes, pitch, tick)
         == (is_marked(old holes, pitch, tick)

@@ -1,6 +1,6 @@
 // A performance from its first tick, with what's needed to judge it and to hear it again.
 import ./choir { Choir, Cue }
-import ./holes { Hole, is_marked, mark_holes }
+import ./holes { Hole, are_tidy, goes_missing, is_marked, mark_holes }
 import ./pieces { Piece }
 import ./pitch { Pitch }
 import ./singer { Singer }
@@ -29,6 +29,7 @@ pub type Recording {
   before: List<Singer>,
   bookmarks: List<Choir>,
 }
+  claim are_tidy(@holes, @choir.tick)
 
 pub fn Recording.new(piece: Piece) -> Recording {
   choir = Choir(piece)
@@ -39,7 +40,11 @@ pub fn Recording.length(self) -> Size { @choir.tick }
 
 pub fn Recording.has_fallen_apart(self) -> Bool { @broken_ticks >= grace_ticks }
 
-pub fn Recording.opens_hole_at(self, tick: Int) -> Bool { @holes.any(hole => hole.from == tick) }
+pub fn Recording.opens_hole_at(self, tick: Int) -> Bool {
+  claim result == any pitch: Pitch { goes_missing(@holes, pitch, tick) }
+
+  @holes.any(hole => hole.from == tick)
+}
 
 // This rounds down, so that only a performance with no holes gets 100.
 pub fn Recording.percent_whole(self) -> Int {
