@@ -3,6 +3,7 @@ import icons { Icon }
 import widgets/toasts
 import ./audio/speakers { BrowserSpeakers, Speakers }
 import ./keys
+import ./knocks
 import ./session
 import ./views/concert { Concert }
 import ./views/help { Help }
@@ -11,6 +12,10 @@ import ./views/program { Program }
 import ./views/review { Review }
 
 with Speakers = BrowserSpeakers {}
+
+// Nothing goes round the claims in session.stet on what's heard.
+claim never uses Speakers.play except [session.sing]
+claim never uses knocks.add except [session.record_tick, session.resume, session.seek]
 
 view Page() {
   <main

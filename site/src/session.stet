@@ -2,9 +2,11 @@
 import ./audio/speakers { Speakers }
 import ./audio/synth { Hearing }
 import ./bests
+import ./knocks
 import ./metronome { Metronome }
 import ./rules/choir { Cue }
 import ./rules/coach { advise, ticks_between_cues }
+import ./rules/holes { Hole }
 import ./rules/pieces { Piece }
 import ./rules/recording { Recording }
 import ./rules/ticks { ticks_per_second }
@@ -20,8 +22,6 @@ pub var performance = Recording(:evensong)
 // The tick that the replay has reached.
 pub var playhead: Size = 0
 
-var knocks = 0
-
 pub live is_under_way = @phase is :conducting | :paused
 pub live is_over = @phase is :reviewing | :replaying
 pub live takes_cues = @phase == :conducting and @conductor == :player
@@ -30,7 +30,7 @@ pub live is_sounding = @phase is :conducting | :replaying
 // The choir that's seen and heard.
 pub live on_stage = if @is_over { @performance.choir_at(@playhead) } else { @performance.choir }
 live singing = if @is_sounding { Hearing(@on_stage) } else { Hearing {} }
-live hearing = Hearing { ..@singing, knocks: @knocks }
+live hearing = Hearing { ..@singing, knocks: knocks.count }
 
 pub fn choose(piece: Piece) {
   @phase = :choosing
@@ -58,7 +58,12 @@ pub fn pause() {
 pub fn play() {
   if @phase == :choosing { return }
   Speakers.wake()
-  if @is_sounding { return }
+  if not @is_sounding { resume() }
+}
+
+fn resume() {
+  claim knocks.count == old knocks.count + knocks_due(@phase, @performance.holes, @playhead)
+
   if @playhead == @performance.length() { @playhead = 0 }
   @phase = if @is_over { :replaying } else { :conducting }
   if @phase == :replaying { knock_if_hole_opens(@playhead) }
@@ -89,12 +94,20 @@ fn let_coach_conduct() {
 }
 
 pub fn seek(tick: Int) {
+  claim knocks.count == old knocks.count + knocks_due(@phase, @performance.holes, @playhead)
+  claim @playhead == max(0, min(tick, @performance.length()))
+
   @playhead = tick.clamp(0, @performance.length())
   if @phase == :replaying { knock_if_hole_opens(@playhead) }
 }
 
+// A replay owes one knock as it reaches a tick at which listed holes open, however many they are.
+spec fn knocks_due(phase: Phase, holes: [Hole], tick: Int) -> Int {
+  if phase == :replaying and any hole in holes { hole.from == tick } { 1 } else { 0 }
+}
+
 fn knock_if_hole_opens(tick: Int) {
-  if @performance.opens_hole_at(tick) { @knocks += 1 }
+  if @performance.opens_hole_at(tick) { knocks.add() }
 }
 
 // Plays from a little earlier, so that the ear knows what goes missing.
@@ -106,15 +119,31 @@ pub fn hear_moment(tick: Int) {
 fn pass_tick() {
   if @phase == :conducting {
     if @conductor == :coach { let_coach_conduct() }
-    @performance.advance()
-
-    // Until a tick is over, another cue could cover its missing note, and there'd be no hole.
-    knock_if_hole_opens(@performance.length() - 1)
+    record_tick()
     if @performance.has_fallen_apart() { finish() }
   } else if @phase == :replaying {
-    seek(@playhead + 1)
-    if @playhead == @performance.length() { pause() }
+    replay_tick()
   }
+}
+
+fn record_tick() {
+  // A conductor gets a knock exactly when the list of holes grows.
+  claim knocks.count
+    == old knocks.count + min(1, @performance.holes.size - old @performance.holes.size)
+
+  @performance.advance()
+
+  // Until a tick is over, another cue could cover its missing note, and there'd be no hole.
+  knock_if_hole_opens(@performance.length() - 1)
+}
+
+fn replay_tick() {
+  // A replay skips no tick, so it passes no hole by.
+  claim @playhead == min(old @playhead + 1, @performance.length())
+  claim knocks.count == old knocks.count + knocks_due(old @phase, @performance.holes, @playhead)
+
+  seek(@playhead + 1)
+  if @playhead == @performance.length() { pause() }
 }
 
 task keep_time {
@@ -133,7 +162,7 @@ task sing {
   // The speakers get the choir that's on the stage, or silence, and every knock that has come due.
   claim Speakers.play called
   claim before Speakers.play(played) {
-    played.knocks == @knocks
+    played.knocks == knocks.count
       and if @phase is :conducting | :replaying {
         played.is_of(@on_stage)
       } else {

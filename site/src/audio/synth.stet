@@ -62,6 +62,8 @@ pub fn Synth.new(rate: F64) -> Synth {
 
 pub fn Synth.play(edit self, hearing: Hearing) {
   claim @hearing == hearing
+    and @knocks_begun == old @knocks_begun
+    and identical(@knock_age, old @knock_age)
 
   // A singer who has only just tired begins their warning, unless they were sounding tired already.
   claim every choir: Choir {
@@ -86,6 +88,10 @@ pub fn Synth.play(edit self, hearing: Hearing) {
 // Fills a silent block with stereo samples, left and right in turn.
 pub fn Synth.fill(edit self, edit block: [F32]) {
   claim @hearing == old @hearing
+
+  // Each knock that's owed is begun, once the last has had its moment, and no other is.
+  spec is_due = old @knocks_begun < old @hearing.knocks and old @knock_age >= 0.05
+  claim @knocks_begun == old @knocks_begun + if is_due { 1 } else { 0 }
 
   balance = Balance(@voices.map(voice => voice.airflow()))
   for edit voice in @voices {

@@ -64,6 +64,8 @@ pub fn Recording.advance(edit self) {
   claim @broken_ticks == old @broken_ticks + (if was_whole { 0 } else { 1 })
   claim @unbroken_ticks == if was_whole { old @unbroken_ticks + 1 } else { 0 }
   claim @longest_unbroken == max(old @longest_unbroken, @unbroken_ticks)
+  claim @holes.size >= old @holes.size and @length() == old @length() + 1
+  claim @opens_hole_at(old @length()) == (@holes.size > old @holes.size)
   claim every pitch: Pitch, tick: Int {
     is_marked(@holes, pitch, tick)
       == (is_marked(old @holes, pitch, tick)
@@ -79,6 +81,7 @@ pub fn Recording.advance(edit self) {
 
   @longest_unbroken = max(@longest_unbroken, @unbroken_ticks)
   mark_holes(edit @holes, @choir, @before)
+  prove if @holes.size > old @holes.size { @holes[old @holes.size].from == @choir.tick }
   for pitch in @choir.piece.open_notes(@choir.tick) { trace_note(edit @stretches, @choir, pitch) }
 
   @before = @choir.singers
