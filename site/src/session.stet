@@ -159,15 +159,14 @@ task keep_time {
 task sing {
   restart on @hearing
 
-  // The speakers get the choir that's on the stage, or silence, and every knock that has come due.
+  // The speakers get the choir as it's singing, or as it sang, and every knock that has come due.
   claim Speakers.play called
   claim before Speakers.play(played) {
-    played.knocks == knocks.count
-      and if @phase is :conducting | :replaying {
-        played.is_of(@on_stage)
-      } else {
-        played.sounds.is_empty()
-      }
+    played.knocks == knocks.count and match @phase {
+      :conducting => played.is_of(@performance.choir)
+      :replaying => @performance.sung_at(@playhead) is some(choir) and played.is_of(choir)
+      else => played.sounds.is_empty()
+    }
   }
 
   Speakers.play(@hearing)

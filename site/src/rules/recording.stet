@@ -1,6 +1,7 @@
 // A performance from its first tick, with what's needed to judge it and to hear it again.
 import ./choir { Choir, Cue }
 import ./holes { Hole, are_tidy, goes_missing, is_marked, mark_holes }
+import ./performed { after_cue, arriving, later_cues_are_unheard, performed }
 import ./pieces { Piece }
 import ./pitch { Pitch }
 import ./singer { Singer }
@@ -30,6 +31,22 @@ pub type Recording {
   bookmarks: List<Choir>,
 }
   claim are_tidy(@holes, @choir.tick)
+  // The cues are in order, and they alone account for the choir and for each bookmark.
+  claim every later, given in @cues {
+    given.tick <= @choir.tick and every earlier in 0..later { @cues[earlier].tick <= given.tick }
+  }
+  claim performed(@choir.piece, @cues, @choir.tick) == some(@choir)
+  claim @bookmarks.size == @choir.tick / ticks_between_bookmarks + 1
+  claim every index, bookmark in @bookmarks {
+    bookmark.tick == index * ticks_between_bookmarks
+      and arriving(@choir.piece, @cues, bookmark.tick) == some(bookmark)
+  }
+  // Once a tick has been sung, nothing changes it.
+  claim every method {
+    every tick in 0..old @length() { @sung_at(tick) == (old self).sung_at(tick) }
+  }
+
+pub spec fn Recording.sung_at(self, tick: Int) -> Choir? { performed(@choir.piece, @cues, tick) }
 
 pub fn Recording.new(piece: Piece) -> Recording {
   choir = Choir(piece)
@@ -53,6 +70,11 @@ pub fn Recording.percent_whole(self) -> Int {
 
 // Returns false if the choir can't follow the cue, which then isn't recorded.
 pub fn Recording.give(edit self, cue: Cue) -> Bool {
+  claim some(@choir) == after_cue(old @choir, cue)
+  claim result == (@choir != old @choir)
+  claim @cues == if result { old @cues + [TimedCue { tick: @length(), cue }] } else { old @cues }
+  claim @holes == old @holes and @broken_ticks == old @broken_ticks
+
   if not @choir.follow(cue) { return false }
   @cues.push(TimedCue { tick: @choir.tick, cue })
   true
@@ -61,6 +83,7 @@ pub fn Recording.give(edit self, cue: Cue) -> Bool {
 // Records what's being sung, and lets one tick pass.
 pub fn Recording.advance(edit self) {
   spec was_whole = old @choir.is_whole()
+  claim @sung_at(old @length()) == some(old @choir)
   claim @broken_ticks == old @broken_ticks + (if was_whole { 0 } else { 1 })
   claim @unbroken_ticks == if was_whole { old @unbroken_ticks + 1 } else { 0 }
   claim @longest_unbroken == max(old @longest_unbroken, @unbroken_ticks)
@@ -108,15 +131,29 @@ fn trace_note(edit stretches: List<Stretch>, choir: Choir, pitch: Pitch) {
 // The choir as it sounded at an earlier tick, after that tick's cues.
 pub fn Recording.choir_at(self, tick: Size) -> Choir {
   require tick <= @length()
+  claim some(result) == @sung_at(tick)
 
   var choir = @bookmarks[tick / ticks_between_bookmarks]
   first = @cues.partition_point(given => given.tick < choir.tick)
-  for given in @cues[first..] {
-    if given.tick > tick { break }
-    while choir.tick < given.tick { choir.advance() }
-    _ = choir.follow(given.cue)
+  end = @cues.partition_point(given => given.tick <= tick)
+  proof later_cues_are_unheard(@choir.piece, @cues, first, choir.tick - 1)
+  proof later_cues_are_unheard(@choir.piece, @cues, end, tick)
+  var next = first
+  while next < end or choir.tick < tick {
+    invariant first <= next <= end and choir.tick <= tick
+    invariant every index, given in @cues {
+      if index < next { given.tick <= choir.tick } else { given.tick >= choir.tick }
+    }
+
+    invariant performed(@choir.piece, @cues[..next], choir.tick) == some(choir)
+
+    if next < end and @cues[next].tick == choir.tick {
+      _ = choir.follow(@cues[next].cue)
+      next += 1
+    } else {
+      choir.advance()
+    }
   }
 
-  while choir.tick < tick { choir.advance() }
   choir
 }
