@@ -5,7 +5,7 @@ import ./choir { Cue }
 import ./members { Member }
 import ./pieces { Piece }
 import ./pitch { Pitch }
-import ./recording { Recording }
+import ./recording { Recording, TimedCue }
 import ./ticks { ticks_per_second }
 
 // Reading a link performs it again, so without a limit one could keep the page busy for ever.
@@ -13,39 +13,110 @@ pub const longest_link_ticks = 3600 * ticks_per_second
 
 const initials = ascii_set_where(c => c is 'a'..='l')
 
-pub fn write(recording: Recording) -> Text {
-  var text = "{recording.choir.piece.name}-{recording.length()}", last_tick = 0
-  for given in recording.cues {
-    text += "-{given.tick - last_tick}"
-    text += match given.cue {
-      :breathe(member) => "{member.initial()}"
-      :cross(member, pitch) => "{member.initial()}{pitch}"
-    }
+// What a link says, before anyone has tried to sing it.
+data Script { piece: Piece, length: Size, cues: List<TimedCue> }
 
+spec fn tick_before(cues: [TimedCue], index: Int) -> Int { cues.get(index - 1)?.tick else 0 }
+
+spec fn spelled(pause: Int, cue: Cue) -> [u8] {
+  signed_decimal(pause)
+    + [u8('a' + Int(cue.member()))]
+    + if cue is :cross(_, pitch) { signed_decimal(pitch) } else { [] }
+}
+
+spec fn spells(words: [[u8]], piece: Piece, length: Int, cues: [TimedCue]) -> Bool {
+  words.size == cues.size + 2
+    and words[0] == piece.name
+    and words[1] == signed_decimal(length)
+    and every index, given in cues {
+      words[index + 2] == spelled(given.tick - tick_before(cues, index), given.cue)
+    }
+}
+
+pub fn write(recording: Recording) -> Text {
+  claim spells(result.parts('-'), recording.choir.piece, recording.length(), recording.cues)
+
+  var text = "{recording.choir.piece.name}-{recording.length()}", last_tick = 0
+  proof parts_join(recording.choir.piece.name, '-', signed_decimal(recording.length()))
+  for done, given in recording.cues {
+    invariant last_tick == tick_before(recording.cues, done)
+    invariant spells(
+      text.parts('-'),
+      recording.choir.piece,
+      recording.length(),
+      recording.cues[..done],
+    )
+
+    word = write_cue(given.tick - last_tick, given.cue)
+    proof parts_join(text, '-', word)
+    text += "-{word}"
     last_tick = given.tick
   }
 
   text
 }
 
+fn write_cue(pause: Size, cue: Cue) -> Text {
+  claim result == spelled(pause, cue) and not result.bytes.has('-')
+
+  match cue {
+    :breathe(member) => "{pause}{member.initial()}"
+    :cross(member, pitch) => "{pause}{member.initial()}{pitch}"
+  }
+}
+
 // Gives none unless the text is a performance that could really have been given.
-pub fn read(text: Str) -> Recording? {
+pub fn read(text: Str) -> Recording? { perform(try parse(text)) }
+
+fn parse(text: Str) -> Script? {
+  claim every sent: Recording {
+    if is_link_to(text, sent) {
+      result == some(Script { piece: sent.choir.piece, length: sent.length(), cues: sent.cues })
+    }
+  }
+
   words = text.split('-').list()
   [name, digits, ..] = words else return none
   length = try digits.to_int()
   if not (0 < length <= longest_link_ticks) { return none }
-  var recording = Recording(try Piece.from_name(name))
-  for word in words[2..] {
+  piece = try Piece.from_name(name)
+  var cues = List<TimedCue>(), tick = 0
+  for done, word in words[2..] {
+    invariant cues.size == done and tick == tick_before(cues, done)
+    invariant every sent: Recording {
+      if is_link_to(text, sent) { cues == sent.cues[..done] }
+    }
+
     (pause, cue) = try read_cue(word)
-    if pause > length - recording.length() { return none }
-    if not sing_for(edit recording, pause) or not recording.give(cue) { return none }
+    if pause > length - tick { return none }
+    tick += pause
+    cues.push(TimedCue { tick, cue })
   }
 
-  ticks_left = length - recording.length()
+  Script { piece, length, cues }
+}
+
+spec fn is_link_to(text: [u8], sent: Recording) -> Bool {
+  0 < sent.length() <= 72_000
+    and spells(text.parts('-'), sent.choir.piece, sent.length(), sent.cues)
+}
+
+fn perform(script: Script) -> Recording? {
+  var recording = Recording(script.piece)
+  for given in script.cues {
+    pause = given.tick - recording.length()
+    if not sing_for(edit recording, pause) or not recording.give(given.cue) { return none }
+  }
+
+  ticks_left = script.length - recording.length()
   if sing_for(edit recording, ticks_left) { recording } else { none }
 }
 
 fn read_cue(word: Str) -> (Int, Cue)? {
+  claim every pause: Size, cue: Cue {
+    if word == spelled(pause, cue) { result == some((pause, cue)) }
+  }
+
   at = try word.find_in(initials)
   member = try Member.all.first_where(member => word[at..].starts_with(member.initial()))
   (pause, pitch) = (try word[..at].to_int(), word[at + 1..])

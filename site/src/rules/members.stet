@@ -21,6 +21,10 @@ pub table Member | title: Str | section: Section | lowest: Pitch | highest: Pitc
   lucia | "Lucia" | :soprano | 62 | 81 | 100
 }
 
-pub fn Member.initial(self) -> Str { @name.first_bytes(1) }
+pub fn Member.initial(self) -> Str {
+  claim result.size == 1 and result[0] == 'a' + Int(self)
+
+  @name.first_bytes(1)
+}
 
 pub fn Member.can_reach(self, pitch: Pitch) -> Bool { @lowest <= pitch <= @highest }
