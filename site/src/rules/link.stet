@@ -5,6 +5,7 @@ import ./choir { Cue }
 import ./members { Member }
 import ./pieces { Piece }
 import ./pitch { Pitch }
+import ./recorded { each_cue_was_recorded, each_tick_was_recorded, is_conducted, recorded }
 import ./recording { Recording, TimedCue }
 import ./ticks { ticks_per_second }
 
@@ -102,8 +103,19 @@ spec fn is_link_to(text: [u8], sent: Recording) -> Bool {
 }
 
 fn perform(script: Script) -> Recording? {
+  spec whole = recorded(script.piece, script.cues, script.length)
+  claim if whole is not none { result == whole }
+
   var recording = Recording(script.piece)
-  for given in script.cues {
+  for done, given in script.cues {
+    invariant if whole is not none {
+      recording.length() == tick_before(script.cues, done)
+        and recording.choir.piece == script.piece
+        and recording.cues == script.cues[..done]
+        and is_conducted(recording)
+    }
+
+    proof each_cue_was_recorded(script.piece, script.cues, script.length, done)
     pause = given.tick - recording.length()
     if not sing_for(edit recording, pause) or not recording.give(given.cue) { return none }
   }
@@ -126,10 +138,42 @@ fn read_cue(word: Str) -> (Int, Cue)? {
 
 // Returns false if the chord would have fallen apart first.
 fn sing_for(edit recording: Recording, ticks: Int) -> Bool {
-  for _ in 0..ticks {
+  spec piece = old recording.choir.piece
+  spec cues = old recording.cues
+  spec start = old recording.length()
+  claim recording.choir.piece == piece and recording.cues == cues
+  claim if is_conducted(old recording)
+      and ticks >= 0
+      and recorded(piece, cues, start + ticks) is not none {
+    result and recording.length() == start + ticks and is_conducted(recording)
+  }
+
+  for done in 0..ticks {
+    invariant recording.choir.piece == piece
+      and recording.cues == cues
+      and recording.length() == start + done
+    invariant if is_conducted(old recording) { is_conducted(recording) }
+
+    proof each_tick_was_recorded(piece, cues, start + done + 1, start + ticks)
     if recording.has_fallen_apart() { return false }
     recording.advance()
   }
 
   true
+}
+
+// Whatever a conductor does for up to an hour, their link gives back the whole recording, with its
+// holes and figures. A step is a cue, or none for a tick. This is only here to be proved.
+pub fn comes_back_from_its_link(piece: Piece, steps: [Cue?]) -> Bool {
+  claim result
+
+  var sent = Recording(piece)
+  for step in steps {
+    invariant is_conducted(sent)
+
+    if sent.has_fallen_apart() { break }
+    if step is some(cue) { _ = sent.give(cue) } else { sent.advance() }
+  }
+
+  if 0 < sent.length() <= 72_000 { read(write(sent)) == some(sent) } else { true }
 }
