@@ -85,11 +85,13 @@ spec fn is_heard(pitch: Pitch, singers: [Singer]) -> Bool {
   any singer in singers { singer.sound() is :tone(sung, _) and sung == pitch }
 }
 
+pub spec fn Choir.lacks(self, pitch: Pitch) -> Bool {
+  @chord().parts.has(some(pitch)) and not is_heard(pitch, @singers)
+}
+
 pub fn Choir.missing_notes(self) -> List<Pitch> {
   claim are_distinct(result)
-  claim every pitch: Pitch {
-    result.has(pitch) == (@chord().notes().has(pitch) and not is_heard(pitch, @singers))
-  }
+  claim every pitch: Pitch { result.has(pitch) == @lacks(pitch) }
 
   @chord().notes().filter(pitch => @voices_on(pitch) == 0)
 }

@@ -32,6 +32,7 @@ pub fn mark_holes(edit holes: List<Hole>, choir: Choir, before: [Singer]) {
   proved require are_tidy(holes, choir.tick)
   claim are_tidy(holes, choir.tick + 1)
   claim holes.size >= old holes.size
+  claim if choir.is_whole() { holes == old holes } else { not holes.is_empty() }
   claim every index, hole in holes { (hole.from == choir.tick) == (index >= old holes.size) }
   claim every pitch: Pitch, tick: Int {
     is_marked(holes, pitch, tick)

@@ -41,6 +41,12 @@ pub type Recording {
     bookmark.tick == index * ticks_between_bookmarks
       and arriving(@choir.piece, @cues, bookmark.tick) == some(bookmark)
   }
+  // The marked holes are just the notes that are missing from the replay.
+  claim every tick in 0..@choir.tick {
+    performed(@choir.piece, @cues, tick) is some(sung)
+      and every pitch: Pitch { is_marked(@holes, pitch, tick) == sung.lacks(pitch) }
+  }
+  claim 0 <= @broken_ticks <= @choir.tick and (@broken_ticks == 0) == @holes.is_empty()
   // Once a tick has been sung, nothing changes it.
   claim every method {
     every tick in 0..old @length() { @sung_at(tick) == (old self).sung_at(tick) }
@@ -65,6 +71,8 @@ pub fn Recording.opens_hole_at(self, tick: Int) -> Bool {
 
 // This rounds down, so that only a performance with no holes gets 100.
 pub fn Recording.percent_whole(self) -> Int {
+  claim 0 <= result <= 100 and (result == 100) == @holes.is_empty()
+
   if @length() == 0 { 100 } else { (@length() - @broken_ticks) * 100 / @length() }
 }
 
