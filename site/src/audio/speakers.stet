@@ -17,23 +17,29 @@ pub BrowserSpeakers is Speakers {
   fn play(self, hearing: Hearing) { set_wanted(hearing) }
 }
 
-pub var is_unavailable = false
 var audio: AudioContext? = none
 var wanted = Hearing {}
+
+// A browser that refused is asked again at each wake, but the synthesizer is loaded only once.
+var was_refused = false
+var lacks_synth = false
+pub live is_unavailable = @was_refused or @lacks_synth
 
 fn set_wanted(hearing: Hearing) { @wanted = hearing }
 
 action wake_audio() {
   overlap if running
 
-  if not window.supports("AudioContext") {
-    @is_unavailable = true
-    return
-  }
+  @was_refused = not await start_audio()
+}
 
-  context = @audio else AudioContext(latency_hint: :balanced)
+// Returns false if the browser can't or won't.
+fn start_audio() -> Bool {
+  if not window.supports("AudioContext") { return false }
+  context = @audio else (AudioContext(latency_hint: :balanced) catch _ { return false })
   @audio = context
-  await context.resume() catch _ { @is_unavailable = true }
+  await context.resume() catch _ { return false }
+  true
 }
 
 task run_synth {
@@ -42,7 +48,7 @@ task run_synth {
   context = @audio else return
   rate = context.sample_rate
   var (node, synth) = await sound.keep(context, () => Synth(rate), Synth.fill, channels: 2) else {
-    @is_unavailable = true
+    @lacks_synth = true
     return
   }
 

@@ -1,0 +1,77 @@
+#!/usr/bin/env node
+// However a browser refuses to make sound, the page says so, and can still be conducted.
+import assert from "node:assert/strict"
+import { test } from "node:test"
+import { openTab, until } from "./support/chromium.mjs"
+import { hear, level, tapSpeakers } from "./support/listening.mjs"
+
+const showsNotice = tab => tab.run(() => [...document.querySelectorAll("[role=alert]")]
+  .some(alert => alert.checkVisibility() && alert.innerText.includes("won't play the choir")))
+const isAudible = samples => level(samples) > 0.02
+
+function refuseFirstResume() {
+  const { resume } = AudioContext.prototype
+  AudioContext.prototype.resume = async () => {
+    AudioContext.prototype.resume = resume
+    throw new DOMException("Failed to start the audio device", "InvalidStateError")
+  }
+}
+
+function refuseFirstContext() {
+  const real = AudioContext
+  window.AudioContext = function () {
+    window.AudioContext = real
+    throw new DOMException("There's no audio device", "NotSupportedError")
+  }
+}
+
+const browsers = {
+  "has no Web Audio": { prepare: [() => delete window.AudioContext] },
+  "has no audio thread, as without https": {
+    prepare: [() => delete BaseAudioContext.prototype.audioWorklet],
+  },
+  "can't load the synthesizer": { isMissing: path => path.includes("/audio-") },
+  "won't open its audio": { prepare: [refuseFirstContext] },
+  "won't start its audio": { prepare: [refuseFirstResume] },
+}
+
+for (const [fault, options] of Object.entries(browsers)) {
+  test(`a browser that ${fault} gets the notice, and the choir still takes cues`, async t => {
+    const tab = await openTab(t, options)
+    await tab.click("Begin")
+    await until("the notice", () => showsNotice(tab))
+    await tab.click("Boris, C3, easy")
+    await until("Boris's breath", () => tab.run(() => !!document.querySelector(".mood-breathing")))
+  })
+}
+
+test("a browser that plays the choir gets no notice", async t => {
+  const tab = await openTab(t, { prepare: [tapSpeakers] })
+  await tab.click("Begin")
+  await hear(tab, "the choir", isAudible)
+  assert(!await showsNotice(tab))
+})
+
+for (const refuse of [refuseFirstContext, refuseFirstResume]) {
+  test(`the notice goes once a second try brings the sound (${refuse.name})`, async t => {
+    const tab = await openTab(t, { prepare: [tapSpeakers, refuse] })
+    await tab.click("Begin")
+    await until("the notice", () => showsNotice(tab))
+    await tab.click("Pause")
+    await tab.click("Carry on")
+    await hear(tab, "the choir", isAudible)
+    await until("the notice to go", async () => !await showsNotice(tab))
+  })
+}
+
+test("the notice stays if a second try still has no synthesizer", async t => {
+  const tab = await openTab(t, { ...browsers["can't load the synthesizer"], prepare: [tapSpeakers] })
+  await tab.click("Begin")
+  await until("the notice", () => showsNotice(tab))
+  await tab.click("Pause")
+  await tab.click("Carry on")
+
+  // This is answered after the page's own request is.
+  await tab.run(() => contexts[0].resume().then(() => new Promise(requestAnimationFrame)))
+  assert(await showsNotice(tab))
+})
