@@ -102,9 +102,24 @@ pub fn Choir.is_whole(self) -> Bool {
   @chord().notes().all(pitch => @voices_on(pitch) > 0)
 }
 
+// Of the next chord's notes in their range, it's the nearest to where their part leads.
+spec fn is_next_note(piece: Piece, tick: Size, member: Member, from: Pitch, to: Pitch) -> Bool {
+  opaque
+
+  next = piece.chords()[(tick / 200 + 1) % 8]
+  aim = piece.chord_at(tick).lead(from, next)
+  next.parts.has(some(to)) and member.can_reach(to) and every other: Pitch {
+    if next.parts.has(some(other)) and member.can_reach(other) {
+      (to - aim).abs() <= (other - aim).abs()
+    }
+  }
+}
+
 // At a change, a singer follows their part. If it rests or leaves their range, they take the
 // nearest note that they can reach.
 pub fn Choir.next_note(self, member: Member, from: Pitch) -> Pitch {
+  claim is_next_note(@piece, @tick, member, from, result)
+
   aim = @chord().lead(from, @next_chord())
   reachable = @next_chord().notes().filter(pitch => member.can_reach(pitch))
   reachable.min_by(pitch => (pitch - aim).abs()) else panic("every chord has a note for everyone")
@@ -178,9 +193,13 @@ pub fn Choir.advance(edit self) {
     }
   }
 
-  // Nobody leaves their note unasked, except at a change of chord.
+  // Nobody leaves their note unasked, except to take their next one at a change of chord.
   claim every seat, before in old @singers {
-    @tick % 200 == 0 or @singers[seat].pitch == before.pitch
+    if @tick % 200 == 0 {
+      is_next_note(@piece, old @tick, before.member, before.pitch, @singers[seat].pitch)
+    } else {
+      @singers[seat].pitch == before.pitch
+    }
   }
 
   // A warning grows only by a tick that was sung tired.
@@ -202,6 +221,10 @@ pub fn Choir.advance(edit self) {
 }
 
 fn Choir.change_notes(edit self) {
+  claim every seat, before in old @singers {
+    is_next_note(@piece, @tick, before.member, before.pitch, @singers[seat].pitch)
+  }
+
   notes = @singers.map(singer => @next_note(singer.member, singer.pitch))
   for seat, edit singer in @singers { _ = singer.cross_to(notes[seat]) }
 }

@@ -29,6 +29,12 @@ pub fn Chord.notes(self) -> List<Pitch> {
 
 // Where the part on this pitch goes next. A pitch that no part carries on from stays as it is.
 pub fn Chord.lead(self, pitch: Pitch, next: Chord) -> Pitch {
+  claim every index, part in @parts {
+    if part == some(pitch) { result == (next.part(index) else pitch) }
+  }
+
+  claim @parts.has(some(pitch)) or result == pitch
+
   part = @parts.find(some(pitch)) else return pitch
   next.part(part) else pitch
 }
