@@ -17,6 +17,20 @@ test "a performance comes back from its link" (piece: Piece, steps: List<(Member
   expect read(write(recording)) == some(recording)
 }
 
+// Each is a conducted round of one piece, and then fifteen seconds with no cues.
+const sent_links: Str = embed "golden/sent-links.txt"
+
+// The proofs compare a performance with its link under the same rules. This notices a change to the
+// music or the breathing, which would alter links that people already have.
+test "a link that was sent earlier still has the same holes and gasps, and ends with the same air" {
+  endings = sent_links.lines().map(text => {
+    sent = read(text) else panic("it should be read")
+    (sent.holes.size, sent.broken_ticks, sent.gasps, sent.choir.singers.sum(singer => singer.air))
+  })
+
+  expect endings == [(0, 0, 0, 456_510), (0, 0, 1, 427_120), (3, 100, 2, 443_935)]
+}
+
 test "a link to an impossible performance is refused" {
   expect read(each("", "evensong", "opera-20", "evensong-0", "evensong-20-", "evensong-20-é1aé"))
     is none
