@@ -42,10 +42,7 @@ pub fn mark_holes(edit holes: List<Hole>, choir: Choir, before: [Singer]) {
 
   missing = choir.missing_notes()
   for done, note in missing {
-    invariant are_tidy(holes, choir.tick + 1)
     invariant every hole in holes { hole.to <= choir.tick or missing[..done].has(hole.pitch) }
-    invariant holes.size >= old holes.size
-    invariant every index, hole in holes { (hole.from == choir.tick) == (index >= old holes.size) }
     invariant every pitch: Pitch, tick: Int {
       is_marked(holes, pitch, tick)
         == (is_marked(old holes, pitch, tick)

@@ -19,6 +19,7 @@ data Script { piece: Piece, length: Size, cues: List<TimedCue> }
 
 spec fn tick_before(cues: [TimedCue], index: Int) -> Int { cues.get(index - 1)?.tick else 0 }
 
+// The format again, as the claims have it.
 spec fn spelled(pause: Int, cue: Cue) -> [u8] {
   signed_decimal(pause)
     + [u8('a' + Int(cue.member()))]
@@ -38,7 +39,6 @@ pub fn write(recording: Recording) -> Text {
   claim spells(result.parts('-'), recording.choir.piece, recording.length(), recording.cues)
 
   var text = "{recording.choir.piece.name}-{recording.length()}", last_tick = 0
-  proof parts_join(recording.choir.piece.name, '-', signed_decimal(recording.length()))
   for done, given in recording.cues {
     invariant last_tick == tick_before(recording.cues, done)
     invariant spells(
@@ -49,7 +49,6 @@ pub fn write(recording: Recording) -> Text {
     )
 
     word = write_cue(given.tick - last_tick, given.cue)
-    proof parts_join(text, '-', word)
     text += "-{word}"
     last_tick = given.tick
   }
@@ -149,9 +148,6 @@ fn sing_for(edit recording: Recording, ticks: Int) -> Bool {
   }
 
   for done in 0..ticks {
-    invariant recording.choir.piece == piece
-      and recording.cues == cues
-      and recording.length() == start + done
     invariant if is_conducted(old recording) { is_conducted(recording) }
 
     proof each_tick_was_recorded(piece, cues, start + done + 1, start + ticks)

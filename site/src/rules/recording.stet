@@ -144,6 +144,8 @@ pub fn Recording.choir_at(self, tick: Size) -> Choir {
   var choir = @bookmarks[tick / ticks_between_bookmarks]
   first = @cues.partition_point(given => given.tick < choir.tick)
   end = @cues.partition_point(given => given.tick <= tick)
+
+  // The bookmark depends only on the cues before `first`, and the answer on those before `end`.
   proof later_cues_are_unheard(@choir.piece, @cues, first, choir.tick - 1)
   proof later_cues_are_unheard(@choir.piece, @cues, end, tick)
   var next = first
