@@ -23,40 +23,56 @@ Hints are on until you turn them off, and "Watch it done" gives a demonstration.
 
 ## The rules, and how they're kept
 
-These are proved, in site/src/rules:
+### Proved
 
 - **Nobody sings outside their range, or while breathing in.** That's about the note that the rules give the synthesizer. The voice itself adds vibrato, sags when it's tired, and takes a moment to fade.
 - **A chord is whole exactly when every required note has someone singing it.** A singer who stands on a note and breathes doesn't count. A tired one does.
 - **A singer gasps exactly when their air runs out, and only after sounding tired for the three seconds before.** No cue or change of chord can cut that short. The seconds are the music's, which stop in a pause.
 - **Higher and louder notes take more air.** Height is judged within each singer's own range.
-- **The recording marks every note that was missing at every tick, and no others.** Each tick is rightly added to the broken time, the unbroken time and the longest unbroken time.
+- **The choir follows every valid cue, and no other.** Anyone who's singing may breathe, and anyone may cross to another note in their range that's in the chord, or enters within six seconds. That singer does as they're told, and nobody else changes.
+- **A breath ends after two seconds with full air, and a gasp after four with half,** whatever cues and changes come meanwhile.
+- **Singers keep their notes until a cue or a change of chord.** At a change each follows their part, or else takes the nearest note of the new chord that they can reach.
+- **The recording marks every note that was missing at every tick, and no others.** Each hole is listed once and in one piece. Each tick is rightly added to the broken time, the unbroken time and the longest unbroken time, and a performance is 100% whole exactly when it has no holes.
+- **A replay has the choir that sang, at every tick,** wherever it's started from.
+- **A link gives back the whole recording,** with its holes and figures, for any performance of up to an hour. That's from the recording to the link's text and back, in one version of the page.
+- **The synthesizer is given the choir that's singing or being replayed, and otherwise silence.** Each voice holds its own singer's sound. A singer who tired less than half a second ago begins their warning, unless their voice was sounding tired already, and no frame of the screen is allowed to take up half a second of music.
+- **A knock comes due exactly when a listed hole opens.** Recording a tick adds one just if the list grows. A replay moves one tick at a time, and adds one just as it reaches, starts at or jumps to a hole's first tick. Nothing else adds any, and the synthesizer begins those that it's owed in turn, and no others.
 
-These are only tested:
+Where the proofs stop:
+
+- They cover calls that return, and don't rule out a panic.
+- The last two end at what's handed to the speakers, and start again at what the synthesizer receives. The way between, in audio/speakers.stet, is only tested, and so is every sample.
+- They cover each step of session.stet, such as a tick or a jump. That the clock and the controls take the right step at the right time is only tested. Those proofs also rely on Stet's experimental model of a page.
+
+### Only tested
 
 - **That the warning can be heard.** Tests measure the samples. As a singer tires, their voice falters with a rush of air, and stays at least a fifth of a semitone flat.
   - The measure is hiss, which is the power from 4 to 6 kHz. Over the next half second, the whole choir's hiss is more than three times what it would have been had that singer stayed fresh. That's so however many others are tired, breathing or gasping, soft or very loud.
   - Its limit is that singers who tire within half a second of each other give one warning. They triple the hiss together, and not each alone.
   - To leave room for it, the choir's tired voices are together no breathier than two spent ones, and its gasps no louder than one at its height. The chord is heard through a warning, and nothing clips. A breath has no note in it.
 - **That the knocks match the list of holes.** Tests conduct, pause, replay and scrub the page, and time the knocks in the samples.
-- That singers follow their parts at a change, and that a hole is blamed on the right singer.
-- That a replay or a link gives the same performance.
+- **That the sound reaches the speakers.** test/speakers.mjs records the built page's output in Chromium. It finds the chord in both channels, a warning, a hole with one knock, silence in a pause, and sound again after the browser has suspended it.
+- **That a browser with no sound gets a notice,** and can still be conducted. test/no-sound.mjs tries five ways to refuse. If the browser only refused to open or start its audio, it's asked again when you resume, and the notice goes if it agrees.
+- That a hole is blamed on the right singer, and the count of gasps.
+- That a link is copied and opened, and that a damaged one is refused.
+- That old links keep their meaning. They hold cues and not sound, so changing a piece or the rates of breathing would alter or break them. A test keeps one for each piece.
 - That a round of each piece can be held with no hole and no gasp, at one cue in three quarters of a second.
 - What the page draws, the figures that it shows, and the pointer, touch and keys.
 - That all twelve singers and the hint are in view while you conduct, on screens down to 568 by 320.
 - That a review's times and headings can be read in full. The timeline names each chord, or past two rounds, each round. Where those won't fit, it gives times or every few rounds, and a last stretch that's too short has no heading.
 
-No test covers the last step, from the synthesizer to the speakers, or the notice that's shown if the browser has no sound. The built page's output, with its knocks and warnings, was measured by hand in Chromium, but nobody has listened to it yet. Links hold cues and not sound, so changing a piece or the rates of breathing will change or break old ones.
+Nobody has listened to it yet, and no test can say that a warning sounds like a breath.
 
 ## The code
 
 | In site/src | |
 |-|-|
-| rules/ | The singers, pieces, recording, coach and links, with no vars or views |
+| rules/ | The singers, pieces, recording, coach and links, with no vars or views. Only proofs use performed.stet and recorded.stet |
 | audio/ | The synthesizer. Only speakers.stet uses the browser |
 | session.stet | What's being conducted or replayed, and its clock |
 | views/ | The stage and the screens, each with its styles |
 
-Check it with `stet prove --thorough` and `stet test --thorough --scripts`.
+Check it with `stet prove --thorough` and `stet test --thorough --scripts`. The scripts in test/ need node and Chromium, and run in real time.
 
 Of Stet's parts, it uses the look, icons, dialog, toasts, the shortcuts' listener and key caps, extra/data_table, and the dragging helper of extra/sortable. It leaves these:
 
