@@ -8,6 +8,7 @@ import { hear, level, tapSpeakers } from "./support/listening.mjs"
 const showsNotice = tab => tab.run(() => [...document.querySelectorAll("[role=alert]")]
   .some(alert => alert.checkVisibility() && alert.innerText.includes("won't play the choir")))
 const isAudible = samples => level(samples) > 0.02
+const isSynthScript = path => path.includes("/audio-")
 
 function refuseFirstResume() {
   const { resume } = AudioContext.prototype
@@ -30,7 +31,7 @@ const browsers = {
   "has no audio thread, as without https": {
     prepare: [() => delete BaseAudioContext.prototype.audioWorklet],
   },
-  "can't load the synthesizer": { isMissing: path => path.includes("/audio-") },
+  "can't load the synthesizer": { isMissing: isSynthScript },
   "won't open its audio": { prepare: [refuseFirstContext] },
   "won't start its audio": { prepare: [refuseFirstResume] },
 }
@@ -65,7 +66,7 @@ for (const refuse of [refuseFirstContext, refuseFirstResume]) {
 }
 
 test("the notice stays if a second try still has no synthesizer", async t => {
-  const tab = await openTab(t, { ...browsers["can't load the synthesizer"], prepare: [tapSpeakers] })
+  const tab = await openTab(t, { isMissing: isSynthScript, prepare: [tapSpeakers] })
   await tab.click("Begin")
   await until("the notice", () => showsNotice(tab))
   await tab.click("Pause")

@@ -38,7 +38,7 @@ test("a friend's link plays, and its hole knocks once and takes its note away", 
   assert.deepEqual([whole, broken, ended].map(heard => countKnocks(heard.all)), [0, 1, 0])
 })
 
-test("a pause is silent, and resuming wakes speakers that the browser has put to sleep", async t => {
+test("a pause is silent, and resuming wakes speakers that the browser has suspended", async t => {
   const tab = await openTab(t, { prepare: [tapSpeakers] })
   await tab.click("Begin")
   await hear(tab, "the choir", sings(F2))
