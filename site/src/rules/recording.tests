@@ -23,6 +23,27 @@ test "each hole has its note, its time and its cause" {
   expect recording.percent_whole() == 62
 }
 
+// June and Kira go from A4 up to C5 at 0:30, and it was Ines who'd have come up to A4.
+test "a singer who follows their part off a note isn't blamed for it" {
+  var recording = Recording(:vault)
+  recording.run_to(599)
+  expect recording.give(:cross(:ines, note("C4")))
+  recording.run_to(601)
+  expect recording.holes.last_where(hole => hole.pitch == note("A4"))
+    == some(Hole { pitch: 69, from: 600, to: 601, cause: :change })
+}
+
+test "a breath that lasts over a change is blamed for both of its notes" {
+  var recording = Recording(:evensong)
+  recording.run_to(590)
+  expect recording.give(:breathe(:abe))
+  recording.run_to(640)
+  expect recording.holes[..2] == [
+    Hole { pitch: 41, from: 590, to: 600, cause: :breath(:abe) },
+    Hole { pitch: 43, from: 600, to: 630, cause: :breath(:abe) },
+  ]
+}
+
 test "two holes at once are both marked, but their time counts once" {
   var recording = Recording(:evensong)
   for member in [Member.abe, Member.kira, Member.lucia] { expect recording.give(:breathe(member)) }
