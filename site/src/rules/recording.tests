@@ -44,6 +44,47 @@ test "a breath that lasts over a change is blamed for both of its notes" {
   ]
 }
 
+// This judges a cause by the cues and the replay alone, as someone watching it would.
+fn is_fair(recording: Recording, hole: Hole) -> Bool {
+  (earlier, now) = (recording.choir_at(max(0, hole.from - 1)), recording.choir_at(hole.from))
+  is_change = hole.from > 0 and hole.from % 200 == 0
+  owners = earlier.singers.filter(singer => {
+    hole.pitch
+      == if is_change { earlier.next_note(singer.member, singer.pitch) } else { singer.pitch }
+  })
+
+  (blamed, did_so) = match hole.cause {
+    :change => return is_change and owners.is_empty()
+    :breath(member) => (member, now.singer(member).sound() == :breath)
+    :gasp(member) => (member, now.singer(member).sound() == :gasp)
+    :crossing(member) => (
+      member,
+      recording.cues.any(given => {
+        given.tick == hole.from and given.cue is :cross(moved, _) and moved == member
+      }),
+    )
+  }
+
+  // Someone who was already breathing in isn't blamed ahead of a partner who was still singing.
+  was_silent = earlier.singer(blamed).activity is :breathing(2..=80) | :gasping(2..=80)
+  did_so
+    and owners.any(owner => owner.member == blamed)
+    and not (was_silent and owners.any(owner => owner.is_singing()))
+}
+
+// Most of the cues come at a change, or within a breath of one.
+test "every hole's cause is what really happened" (piece: Piece, steps: List<(Member, Bool?, u8)>) {
+  var recording = Recording(piece)
+  for (member, direction, moment) in steps.sorted_by(step => step.2 % 48) {
+    recording.run_to(Int(moment % 48 / 6) * 200 + [0, 1, 100, 160, 190, 199][moment % 6])
+    crossing = if direction is some(is_up) { recording.choir.step(member, is_up) } else { none }
+    _ = recording.give(crossing else :breathe(member))
+  }
+
+  recording.run_to(recording.length() + 60)
+  expect recording.holes.filter(hole => not is_fair(recording, hole)) == []
+}
+
 test "two holes at once are both marked, but their time counts once" {
   var recording = Recording(:evensong)
   for member in [Member.abe, Member.kira, Member.lucia] { expect recording.give(:breathe(member)) }
