@@ -53,7 +53,7 @@ Where the proofs stop:
 - **That the knocks match the list of holes.** Tests conduct, pause, replay and scrub the page, and time the knocks in the samples.
 - **That the sound reaches the speakers.** test/speakers.mjs records the built page's output in Chromium. It finds the chord in both channels, a warning, a hole with one knock, silence in a pause, and sound again after the browser has suspended it.
 - **That a browser with no sound gets a notice,** and can still be conducted. test/no-sound.mjs tries five ways to refuse. If the browser only refused to open or start its audio, it's asked again when you resume, and the notice goes if it agrees.
-- That a hole is blamed on the right singer, and the count of gasps.
+- That a hole is blamed on the right singer, and the count of gasps. Of those who had its note, after any change of chord, that's the last to fall silent or leave.
 - That a link is copied and opened, and that a damaged one is refused.
 - That old links keep their meaning. They hold cues and not sound, so changing a piece or the rates of breathing would alter or break them. A test keeps one for each piece.
 - That a round of each piece can be held with no hole and no gasp, at one cue in three quarters of a second.

@@ -27,8 +27,8 @@ pub spec fn are_tidy(holes: [Hole], end: Int) -> Bool {
   }
 }
 
-// Marks each note that the choir is missing now. `before` is the singers as they were a tick ago.
-pub fn mark_holes(edit holes: List<Hole>, choir: Choir, before: [Singer]) {
+// Marks each note that the choir is missing now. `uncued` is its singers before this tick's cues.
+pub fn mark_holes(edit holes: List<Hole>, choir: Choir, uncued: [Singer]) {
   proved require are_tidy(holes, choir.tick)
   claim are_tidy(holes, choir.tick + 1)
   claim holes.size >= old holes.size
@@ -49,7 +49,7 @@ pub fn mark_holes(edit holes: List<Hole>, choir: Choir, before: [Singer]) {
           or (tick == choir.tick and missing[..done].has(pitch)))
     }
 
-    mark(edit holes, note, choir.tick, find_cause(note, choir, before))
+    mark(edit holes, note, choir.tick, find_cause(note, choir, uncued))
   }
 }
 
@@ -67,8 +67,10 @@ fn mark(edit holes: List<Hole>, note: Pitch, now: Size, cause: Cause) {
   }
 }
 
-fn find_cause(note: Pitch, choir: Choir, before: [Singer]) -> Cause {
-  member = before.first_where(singer => singer.sings(note))?.member else return :change
+// Of those who had the note as this tick began, it blames the last to fall silent.
+fn find_cause(note: Pitch, choir: Choir, uncued: [Singer]) -> Cause {
+  owners = uncued.filter(singer => singer.pitch == note)
+  member = owners.min_by(singer => singer.silent_ticks())?.member else return :change
   match choir.singer(member).activity {
     :breathing(_) => :breath(member)
     :gasping(_) => :gasp(member)

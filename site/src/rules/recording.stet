@@ -16,8 +16,8 @@ pub data TimedCue { tick: Size, cue: Cue }
 // A time for which one note was held by the same number of voices.
 pub data Stretch { pitch: Pitch, from: Int, to: Int, voices: Int, is_strained: Bool }
 
-// `choir` is at the latest tick, and `before` has its singers at the one before. The bookmarks are
-// earlier choirs, which save a replay from starting at the top each time.
+// `choir` is at the latest tick, and `uncued` has its singers before that tick's cues. The
+// bookmarks are earlier choirs, which save a replay from starting at the top each time.
 pub type Recording {
   pub readonly choir: Choir,
   pub readonly cues: List<TimedCue> = [],
@@ -27,7 +27,7 @@ pub type Recording {
   pub readonly unbroken_ticks: Int = 0,
   pub readonly longest_unbroken: Int = 0,
   pub readonly gasps: Int = 0,
-  before: List<Singer>,
+  uncued: List<Singer>,
   bookmarks: List<Choir>,
 }
   claim are_tidy(@holes, @choir.tick)
@@ -56,7 +56,7 @@ pub spec fn Recording.sung_at(self, tick: Int) -> Choir? { performed(@choir.piec
 
 pub fn Recording.new(piece: Piece) -> Recording {
   choir = Choir(piece)
-  Recording { choir, before: choir.singers, bookmarks: [choir] }
+  Recording { choir, uncued: choir.singers, bookmarks: [choir] }
 }
 
 pub fn Recording.length(self) -> Size { @choir.tick }
@@ -111,13 +111,14 @@ pub fn Recording.advance(edit self) {
   }
 
   @longest_unbroken = max(@longest_unbroken, @unbroken_ticks)
-  mark_holes(edit @holes, @choir, @before)
+  mark_holes(edit @holes, @choir, @uncued)
   prove if @holes.size > old @holes.size { @holes[old @holes.size].from == @choir.tick }
   for pitch in @choir.piece.open_notes(@choir.tick) { trace_note(edit @stretches, @choir, pitch) }
 
-  @before = @choir.singers
+  before = @choir.singers
   @choir.advance()
-  @gasps += @before.count(
+  @uncued = @choir.singers
+  @gasps += before.count(
     singer => singer.is_singing() and not @choir.singer(singer.member).is_singing()
   )
   if @choir.tick % ticks_between_bookmarks == 0 { @bookmarks.push(@choir) }

@@ -46,7 +46,8 @@ test "a breath that lasts over a change is blamed for both of its notes" {
 
 // This judges a cause by the cues and the replay alone, as someone watching it would.
 fn is_fair(recording: Recording, hole: Hole) -> Bool {
-  (earlier, now) = (recording.choir_at(max(0, hole.from - 1)), recording.choir_at(hole.from))
+  now = recording.choir_at(hole.from)
+  earlier = if hole.from == 0 { Choir(now.piece) } else { recording.choir_at(hole.from - 1) }
   is_change = hole.from > 0 and hole.from % 200 == 0
   owners = earlier.singers.filter(singer => {
     hole.pitch

@@ -72,6 +72,15 @@ pub fn Singer.is_tired(self) -> Bool { @is_singing() and @air <= tired_air }
 
 pub fn Singer.sings(self, pitch: Pitch) -> Bool { @is_singing() and @pitch == pitch }
 
+// How long they've been breathing in.
+pub fn Singer.silent_ticks(self) -> Int {
+  match @activity {
+    :singing => 0
+    :breathing(left) => breath_ticks - left
+    :gasping(left) => gasp_ticks - left
+  }
+}
+
 pub fn Singer.sound(self) -> Sound {
   claim (result is :tone(_, _)) == (@activity == :singing)
   claim (result == :gasp) == (@activity is :gasping(_))
