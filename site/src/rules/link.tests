@@ -39,4 +39,9 @@ test "a link to an impossible performance is refused" {
   expect read(each("evensong-20-1a-1a", "evensong-9000", "evensong-99999999999999")) is none
 }
 
+test "a link can't give a cue once the chord has fallen apart" {
+  expect read("evensong-200-0a48")?.has_fallen_apart() == some(true)
+  expect read("evensong-200-0a48-200a41")?.cues is none
+}
+
 test "no text makes the reader panic" (text: Text) { _ = read("vault-40-{text}") }
