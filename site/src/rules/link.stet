@@ -66,7 +66,11 @@ fn write_cue(pause: Size, cue: Cue) -> Text {
 }
 
 // Gives none unless the text is a performance that could really have been given.
-pub fn read(text: Str) -> Recording? { perform(try parse(text)) }
+pub fn read(text: Str) -> Recording? {
+  claim if result is some(recording) { is_conducted(recording) }
+
+  perform(try parse(text))
+}
 
 fn parse(text: Str) -> Script? {
   claim every sent: Recording {
@@ -104,14 +108,15 @@ spec fn is_link_to(text: [u8], sent: Recording) -> Bool {
 fn perform(script: Script) -> Recording? {
   spec whole = recorded(script.piece, script.cues, script.length)
   claim if whole is not none { result == whole }
+  claim if result is some(performed) { is_conducted(performed) }
 
   var recording = Recording(script.piece)
   for done, given in script.cues {
+    invariant is_conducted(recording)
     invariant if whole is not none {
       recording.length() == tick_before(script.cues, done)
         and recording.choir.piece == script.piece
         and recording.cues == script.cues[..done]
-        and is_conducted(recording)
     }
 
     proof each_cue_was_recorded(script.piece, script.cues, script.length, done)
@@ -141,6 +146,7 @@ fn sing_for(edit recording: Recording, ticks: Int) -> Bool {
   spec cues = old recording.cues
   spec start = old recording.length()
   claim recording.choir.piece == piece and recording.cues == cues
+  claim if is_conducted(old recording) { is_conducted(recording) }
   claim if is_conducted(old recording)
       and ticks >= 0
       and recorded(piece, cues, start + ticks) is not none {

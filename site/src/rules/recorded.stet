@@ -3,7 +3,7 @@ import ./choir { Cue }
 import ./pieces { Piece }
 import ./recording { Recording, TimedCue }
 
-// It's none if a cue is out of order or refused, or if the chord falls apart before the end.
+// It's none if a cue is out of order or refused, or if anything follows the chord's falling apart.
 pub spec fn recorded(piece: Piece, cues: [TimedCue], length: Int) -> Recording? {
   decreases (max(length, 0), cues.size)
 
@@ -23,6 +23,7 @@ pub spec fn is_conducted(recording: Recording) -> Bool {
 fn blank(piece: Piece) -> Recording? { Recording(piece) }
 
 fn with_cue(take recording: Recording, cue: Cue) -> Recording? {
+  if recording.has_fallen_apart() { return none }
   if recording.give(cue) { recording } else { none }
 }
 
