@@ -35,6 +35,7 @@ Hints are on until you turn them off, and "Watch it done" gives a demonstration.
 - **The recording marks every note that was missing at every tick, and no others.** Each hole is listed once and in one piece. Each tick is rightly added to the broken time, the unbroken time and the longest unbroken time, and a performance is 100% whole exactly when it has no holes.
 - **A replay has the choir that sang, at every tick,** wherever it's started from.
 - **A link gives back the whole recording,** with its holes and figures, for any performance of up to an hour. That's from the recording to the link's text and back, in one version of the page.
+- **Whatever is read from a link could have been conducted,** even if the link was written by hand.
 - **The synthesizer is given the choir that's singing or being replayed, and otherwise silence.** Each voice holds its own singer's sound. A singer who tired less than half a second ago begins their warning, unless their voice was sounding tired already, and no frame of the screen is allowed to take up half a second of music.
 - **A knock comes due exactly when a listed hole opens.** Recording a tick adds one just if the list grows. A replay moves one tick at a time, and adds one just as it reaches, starts at or jumps to a hole's first tick. Nothing else adds any, and the synthesizer begins those that it's owed in turn, and no others.
 

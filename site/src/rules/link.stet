@@ -121,7 +121,8 @@ fn perform(script: Script) -> Recording? {
 
     proof each_cue_was_recorded(script.piece, script.cues, script.length, done)
     pause = given.tick - recording.length()
-    if not sing_for(edit recording, pause) or not recording.give(given.cue) { return none }
+    if not sing_for(edit recording, pause) { return none }
+    if recording.has_fallen_apart() or not recording.give(given.cue) { return none }
   }
 
   ticks_left = script.length - recording.length()

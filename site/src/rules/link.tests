@@ -11,7 +11,7 @@ test "a performance comes back from its link" (piece: Piece, steps: List<(Member
   for (member, direction, pause) in steps {
     crossing = if direction is some(is_up) { recording.choir.step(member, is_up) } else { none }
     _ = recording.give(crossing else :breathe(member))
-    if not sing_for(edit recording, pause) { break }
+    if not sing_for(edit recording, pause) or recording.has_fallen_apart() { break }
   }
 
   expect read(write(recording)) == some(recording)
