@@ -5,7 +5,7 @@ test "a link has the cues, and the pauses between them" {
   expect recording.length() == 240 and recording.holes.is_empty()
 }
 
-test "a performance comes back from its link" (piece: Piece, steps: List<(Member, Bool?, u8)>) {
+fn conduct(piece: Piece, steps: [(Member, Bool?, u8)]) -> Recording {
   var recording = Recording(piece)
   recording.advance()
   for (member, direction, pause) in steps {
@@ -14,7 +14,18 @@ test "a performance comes back from its link" (piece: Piece, steps: List<(Member
     if not sing_for(edit recording, pause) or recording.has_fallen_apart() { break }
   }
 
+  recording
+}
+
+test "a performance comes back from its link" (piece: Piece, steps: List<(Member, Bool?, u8)>) {
+  recording = conduct(piece, steps)
   expect read(write(recording)) == some(recording)
+}
+
+test "a link is refused wherever it's cut short" (piece: Piece, steps: List<(Member, Bool?, u8)>) {
+  text = write(conduct(piece, steps))
+  starts = List.filled_by(text.size, size => "{text[..size]}")
+  expect starts.filter(start => read(start) is not none) == []
 }
 
 // Each is a conducted round of one piece, and then fifteen seconds with no cues.
