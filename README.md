@@ -55,7 +55,7 @@ Where the proofs stop:
 - **That the sound reaches the speakers.** test/speakers.mjs records the built page's output in Chromium. It finds the chord in both channels, a warning, a hole with one knock, silence in a pause, and sound again after the browser has suspended it.
 - **That a browser with no sound gets a notice,** and can still be conducted. test/no-sound.mjs tries five ways to refuse. If the browser only refused to open or start its audio, it's asked again when you resume, and the notice goes if it agrees.
 - That a hole is blamed on the right singer, and the count of gasps. Of those who had its note, after any change of chord, that's the last to fall silent or leave.
-- That a link is copied and opened, and that a damaged one is refused.
+- That a link is copied and opened, and that one which is cut short is refused. An older link, without "begin" and "end", can't show that it was cut, and no link shows a changed digit that still makes sense.
 - That old links keep their meaning. They hold cues and not sound, so changing a piece or the rates of breathing would alter or break them. A test keeps one for each piece.
 - That a round of each piece can be held with no hole and no gasp, at one cue in three quarters of a second.
 - What the page draws, the figures that it shows, and the pointer, touch and keys.

@@ -10,9 +10,9 @@ test "a friend who opens the link gets the performance, but not the credit" {
   wait(1s)
   tab.click("Finish")
   tab.click("Copy link")
-  expect (tab.copied() else "").ends_with("/#evensong-40-20a")
+  expect (tab.copied() else "").ends_with("/#begin-evensong-40-20a-end")
 
-  friend = open_tab("/#evensong-40-20a", browser: "friend")
+  friend = open_tab("/#begin-evensong-40-20a-end", browser: "friend")
   expect friend.texts(css(".figures dd")) == ["0:01", "50%", "1", "0"]
   friend.click("Pieces")
   friend.reload()

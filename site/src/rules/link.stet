@@ -1,6 +1,6 @@
-// Writes a performance as text that fits in a link, such as "evensong-240-50b41-10a". That's the
-// piece, its length in ticks, and its cues. A cue is the ticks since the last one, a singer's
-// initial, and the pitch that they cross to, or nothing for a breath.
+// Writes a performance as text that fits in a link, such as "begin-evensong-240-50b41-10a-end".
+// That's the piece, its length in ticks, and its cues. A cue is the ticks since the last one, a
+// singer's initial, and the pitch that they cross to, or nothing for a breath.
 import ./choir { Cue }
 import ./members { Member }
 import ./pieces { Piece }
@@ -35,7 +35,9 @@ spec fn spells(words: [[u8]], piece: Piece, length: Int, cues: [TimedCue]) -> Bo
     }
 }
 
-pub fn write(recording: Recording) -> Text {
+pub fn write(recording: Recording) -> Text { "begin-{write_script(recording)}-end" }
+
+fn write_script(recording: Recording) -> Text {
   claim spells(result.parts('-'), recording.choir.piece, recording.length(), recording.cues)
 
   var text = "{recording.choir.piece.name}-{recording.length()}", last_tick = 0
@@ -69,7 +71,13 @@ fn write_cue(pause: Size, cue: Cue) -> Text {
 pub fn read(text: Str) -> Recording? {
   claim if result is some(recording) { is_conducted(recording) }
 
-  perform(try parse(text))
+  perform(try parse(try script_in(text)))
+}
+
+// A link that begins and doesn't end was cut short. Older links have neither word.
+fn script_in(text: Str) -> Str? {
+  rest = text.strip_prefix("begin-") else return text
+  rest.strip_suffix("-end")
 }
 
 fn parse(text: Str) -> Script? {
