@@ -4,8 +4,8 @@ import ./listening { hiss, level, power_at, rate, record }
 
 fn listen(edit synth: Synth, hearing: Hearing, after: F64 = 1.0, length: F64 = 0.5) -> List<F64> {
   synth.play(hearing)
-  _ = record(after, (edit block) => synth.fill(edit block))
-  record(length, (edit block) => synth.fill(edit block))
+  _ = record(after, (edit block) => synth.fill(edit block), at: synth.rate)
+  record(length, (edit block) => synth.fill(edit block), at: synth.rate)
 }
 
 test "one voice that has just tired stands out from the other eleven" {
@@ -36,7 +36,7 @@ fn hiss_gain(synth: Synth, coming: [Hearing], seats: [Int]) -> F64 {
     fresh.append(sing_tick(edit imagined, spared))
   }
 
-  hiss(tired) / hiss(fresh)
+  hiss(tired, at: synth.rate) / hiss(fresh, at: synth.rate)
 }
 
 data Warning { member: Member, tick: Int, gain: F64 }
@@ -125,9 +125,9 @@ fn scene(member: Member, parts: [Part], loudness: Loudness) -> List<Hearing> {
   })
 }
 
-fn gain_among(member: Member, parts: [Part], loudness: Loudness) -> F64 {
+fn gain_among(member: Member, parts: [Part], loudness: Loudness, at: F64 = rate) -> F64 {
   hearings = scene(member, parts, loudness)
-  var synth = Synth(rate)
+  var synth = Synth(at)
   for hearing in hearings[..tiring_tick] { _ = sing_tick(edit synth, hearing) }
   hiss_gain(synth, hearings[tiring_tick..], [Int(member)])
 }
@@ -162,11 +162,13 @@ test "a warning stands out when the other eleven are all spent, all breathing or
 
 // This is the hardest crowd that has been found.
 test "a warning stands out when some are spent, and the rest have only just gasped" {
+  set_time_limit(120s)
   parts = List.filled_by(12, seat => {
     if seat % 3 == 0 { Part { mood: :tired, from: 19 } } else { Part { mood: :gasping, from: 22 } }
   })
 
-  expect gain_among(Member.all[each(0..12)], parts, each(Loudness.p, Loudness.ff)) > 3.0
+  at = each(rate, 96_000.0, 192_000.0)
+  expect gain_among(Member.all[each(0..12)], parts, each(Loudness.p, Loudness.ff), at: at) > 3.0
 }
 
 // The power from a little above a note down to where a failing voice sags.
