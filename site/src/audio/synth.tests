@@ -171,6 +171,19 @@ test "a warning stands out when some are spent, and the rest have only just gasp
   expect gain_among(Member.all[each(0..12)], parts, each(Loudness.p, Loudness.ff), at: at) > 3.0
 }
 
+test "whatever the choir is doing, it's as loud and as breathy at any device's rate" {
+  set_time_limit(120s)
+  (part, at) = (Part { mood: Mood.all[each(0..4)], from: 0 }, each(44_100.0, 96_000.0, 192_000.0))
+  hearing = Hearing { sounds: Choir(:vault).singers.map(singer => part.sound(singer.pitch, 0)) }
+  var usual = Synth(rate), other = Synth(at)
+  expected = listen(edit usual, hearing, after: 0.0, length: 1.5)
+  heard = listen(edit other, hearing, after: 0.0, length: 1.5)
+  expect (level(heard) / level(expected)).is_near(1.0, 0.1)
+
+  // At 48 kHz, the sawtooth's rounding and the filters each take 7% off the overtones in this band.
+  expect (hiss(heard, at: at) / hiss(expected)).is_near(1.0, 0.25)
+}
+
 // The power from a little above a note down to where a failing voice sags.
 fn power_near(samples: [F64], pitch: Pitch) -> F64 {
   List.filled_by(16, step => power_at(samples, hertz(F64(pitch) + 0.2 - 0.1 * F64(step)))).sum()
