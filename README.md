@@ -48,7 +48,7 @@ Where the proofs stop:
 ### Only tested
 
 - **That the warning can be heard.** Tests measure the samples. As a singer tires, their voice falters with a rush of air, and stays at least a fifth of a semitone flat.
-  - The measure is hiss, which is the power from 4 to 6 kHz. Over the next half second, the whole choir's hiss is more than three times what it would have been had that singer stayed fresh. That's so however many others are tired, breathing or gasping, soft or very loud.
+  - The measure is hiss, which is the power from 4 to 6 kHz. Over the next half second, the whole choir's hiss is more than three times what it would have been had that singer stayed fresh. That's so however many others are tired, breathing or gasping, soft or very loud, on devices from 44.1 to 192 kHz.
   - Its limit is that singers who tire within half a second of each other give one warning. They triple the hiss together, and not each alone.
   - To leave room for it, the choir's tired voices are together no breathier than two spent ones, and its gasps no louder than one at its height. The chord is heard through a warning, and nothing clips. A breath has no note in it.
 - **That the knocks match the list of holes.** Tests conduct, pause, replay and scrub the page, and time the knocks in the samples.

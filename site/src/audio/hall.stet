@@ -1,5 +1,6 @@
 // The echo of a small stone chapel, made by eight delay lines that feed one another. It's kept
 // short, so that a hole in the chord can still be heard.
+import ./signals { usual_rate }
 
 const delays = [0.0297, 0.0371, 0.0411, 0.0479, 0.0571, 0.0677, 0.0793, 0.0899]
 const decay_seconds = 1.9
@@ -7,7 +8,8 @@ const wetness = 0.24
 
 data Echo { samples: List<F64>, feedback: F64, at: Int = 0, muffled: F64 = 0.0 }
 
-pub type Hall { echoes: List<Echo> }
+// `clarity` is how far a muffled echo catches up in one sample.
+pub type Hall { echoes: List<Echo>, clarity: F64 }
 
 pub fn Hall.new(rate: F64) -> Hall {
   Hall {
@@ -15,6 +17,7 @@ pub fn Hall.new(rate: F64) -> Hall {
       samples: List.filled((delay * rate).to_int_clamped(1, 100_000), 0.0),
       feedback: (0.001).pow(delay / decay_seconds),
     }),
+    clarity: 1.0 - (0.45).pow(usual_rate / rate),
   }
 }
 
@@ -22,7 +25,7 @@ pub fn Hall.add_to(edit self, edit block: [F32]) {
   for frame in 0..block.size / 2 {
     var total = 0.0
     for edit echo in @echoes {
-      echo.muffled += 0.55 * (echo.samples[echo.at] * echo.feedback - echo.muffled)
+      echo.muffled += @clarity * (echo.samples[echo.at] * echo.feedback - echo.muffled)
       total += echo.muffled
     }
 

@@ -1,6 +1,9 @@
 // The small parts that the voices are built from.
 import math { pi }
 
+// The sound is tuned for this many samples a second, and adjusted for a device that has another.
+pub const usual_rate = 48_000.0
+
 // Moves a value toward its target, by the share that's due after `elapsed` of a `lag` in seconds.
 pub fn ease(value: F64, target: F64, elapsed: F64, lag: F64) -> F64 {
   // Settling exactly keeps a fade out of the tiniest floats, which are slow to compute with.

@@ -1,6 +1,6 @@
 // Makes one voice's samples. A buzz passes through three resonances, which form a vowel, and some
 // air is mixed in.
-import ./signals { Noise, Resonator, sawtooth }
+import ./signals { Noise, Resonator, sawtooth, usual_rate }
 
 // `openness` runs from "oo" at 0 to "ah" at 1. `hiss` is the center of the air's noise, in hertz.
 pub data Posture { frequency: F64, tone: F64, air: F64, hiss: F64, openness: F64 }
@@ -30,7 +30,9 @@ pub fn Throat.new(rate: F64, brightness: F64, seed: u32) -> Throat {
 pub fn Throat.shape(edit self, posture: Posture, samples: Int) {
   @step = posture.frequency / @rate
   @tone_step = (posture.tone - @tone) / F64(samples)
-  @air = posture.air
+
+  // At a higher rate the noise is spread over a wider band, and less of it is heard.
+  @air = posture.air * (@rate / usual_rate).sqrt()
 
   // On a high note, a singer opens their mouth to keep the first resonance above the pitch.
   first = max((380.0 + 270.0 * posture.openness) * @brightness, posture.frequency * 1.25)
