@@ -26,6 +26,16 @@ function refuseFirstContext() {
   }
 }
 
+// A browser that blocks sound gives no error. It leaves the request unanswered.
+function ignoreFirstResume() {
+  const { resume } = AudioContext.prototype
+  AudioContext.prototype.resume = function () {
+    AudioContext.prototype.resume = resume
+    this.suspend()
+    return new Promise(() => {})
+  }
+}
+
 const browsers = {
   "has no Web Audio": { prepare: [() => delete window.AudioContext] },
   "has no audio thread, as without https": {
@@ -34,6 +44,7 @@ const browsers = {
   "can't load the synthesizer": { isMissing: isSynthScript },
   "won't open its audio": { prepare: [refuseFirstContext] },
   "won't start its audio": { prepare: [refuseFirstResume] },
+  "never answers": { prepare: [ignoreFirstResume] },
 }
 
 for (const [fault, options] of Object.entries(browsers)) {

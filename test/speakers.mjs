@@ -49,3 +49,13 @@ test("a pause is silent, and resuming wakes speakers that the browser has suspen
   await hear(tab, "the choir again", sings(F2))
   assert.equal(await tab.run(() => contexts.length), 1)
 })
+
+test("the choir waits if the browser takes the sound away, and goes on with it", async t => {
+  const tab = await openTab(t, { prepare: [tapSpeakers] })
+  await tab.click("Begin")
+  await hear(tab, "the choir", sings(F2))
+  await tab.run(() => contexts[0].suspend())
+  await tab.click("Carry on")
+  await tab.run(() => { tape = [[], []] })
+  await hear(tab, "the choir again", sings(F2))
+})
