@@ -87,3 +87,32 @@ test("the notice stays if a second try still has no synthesizer", async t => {
   await tab.run(() => contexts[0].resume().then(() => new Promise(requestAnimationFrame)))
   assert(await showsNotice(tab))
 })
+
+// None of these gives the page an error. `stop` runs in the page once the choir has been heard.
+const silences = {
+  "is blocked": { prepare: [ignoreFirstResume] },
+  "never loads": { prepare: [() => { Worklet.prototype.addModule = () => new Promise(() => {}) }] },
+  "is suspended": { stop: () => contexts[0].suspend() },
+  "is closed": { stop: () => contexts[0].close() },
+}
+
+// Runs in the page. Hana tires after eight seconds.
+function firstSign() {
+  if (document.querySelector(".mood-tired")) return "a warning that nobody heard"
+  const isPaused = !document.querySelector("main.moving")
+  if (isPaused || document.querySelector(".alert.warning")) return "a pause or the notice"
+}
+
+for (const [fault, { prepare = [], stop }] of Object.entries(silences)) {
+  for (const [address, start] of [["/", "Begin"], ["/#evensong-400", "Hear it again"]]) {
+    test(`if the sound ${fault} after "${start}", the page doesn't just carry on`, async t => {
+      const tab = await openTab(t, { address, prepare: [tapSpeakers, ...prepare] })
+      await tab.click(start)
+      if (stop) {
+        await hear(tab, "the choir", isAudible)
+        await tab.run(stop)
+      }
+      assert.equal(await until("a sign", () => tab.run(firstSign)), "a pause or the notice")
+    })
+  }
+}
