@@ -178,3 +178,12 @@ task pause_when_hidden {
     if not Window.is_visible() { pause() }
   }
 }
+
+// Nobody could hear a warning, so the choir waits.
+task pause_when_sound_stops {
+  loop {
+    await until speakers.is_audible
+    await until not speakers.is_audible
+    pause()
+  }
+}

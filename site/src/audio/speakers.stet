@@ -23,14 +23,31 @@ var wanted = Hearing {}
 // A browser that refused is asked again at each wake, but the synthesizer is loaded only once.
 var was_refused = false
 var lacks_synth = false
-pub live is_unavailable = @was_refused or @lacks_synth
+var is_overdue = false
+pub live is_unavailable = @was_refused or @lacks_synth or @is_overdue
+
+// A browser may stop its audio at any time, as a phone does for a call.
+var is_running = false
+var has_synth = false
+pub live is_audible = @is_running and @has_synth
 
 fn set_wanted(hearing: Hearing) { @wanted = hearing }
 
 action wake_audio() {
   overlap if running
 
+  wait_for_sound()
   @was_refused = not await start_audio()
+}
+
+// A browser that blocks sound doesn't refuse. It just never answers.
+action wait_for_sound() {
+  skip if running
+
+  await sleep(2s)
+  @is_overdue = not @is_audible
+  await until @is_audible
+  @is_overdue = false
 }
 
 // Returns false if the browser can't or won't.
@@ -46,6 +63,8 @@ task run_synth {
   run while @audio is not none
 
   context = @audio else return
+  @is_running = context.state == :running
+  context.on_statechange(_ => @is_running = context.state == :running)
   rate = context.sample_rate
   var (node, synth) = await sound.keep(context, () => Synth(rate), Synth.fill, channels: 2) else {
     @lacks_synth = true
@@ -53,6 +72,7 @@ task run_synth {
   }
 
   node.connect(context.destination)
+  @has_synth = true
   loop {
     hearing = @wanted
     await synth.run((edit it) => it.play(hearing))
