@@ -4,37 +4,12 @@ import assert from "node:assert/strict"
 import { test } from "node:test"
 import { openTab, until } from "./support/chromium.mjs"
 import { hear, level, tapSpeakers } from "./support/listening.mjs"
+import { ignoreFirstResume, refuseFirstContext, refuseFirstResume } from "./support/refusals.mjs"
 
 const showsNotice = tab => tab.run(() => [...document.querySelectorAll("[role=alert]")]
   .some(alert => alert.checkVisibility() && alert.innerText.includes("won't play the choir")))
 const isAudible = samples => level(samples) > 0.02
 const isSynthScript = path => path.includes("/audio-")
-
-function refuseFirstResume() {
-  const { resume } = AudioContext.prototype
-  AudioContext.prototype.resume = async () => {
-    AudioContext.prototype.resume = resume
-    throw new DOMException("Failed to start the audio device", "InvalidStateError")
-  }
-}
-
-function refuseFirstContext() {
-  const real = AudioContext
-  window.AudioContext = function () {
-    window.AudioContext = real
-    throw new DOMException("There's no audio device", "NotSupportedError")
-  }
-}
-
-// A browser that blocks sound gives no error. It leaves the request unanswered.
-function ignoreFirstResume() {
-  const { resume } = AudioContext.prototype
-  AudioContext.prototype.resume = function () {
-    AudioContext.prototype.resume = resume
-    this.suspend()
-    return new Promise(() => {})
-  }
-}
 
 const browsers = {
   "has no Web Audio": { prepare: [() => delete window.AudioContext] },
