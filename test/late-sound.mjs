@@ -4,7 +4,7 @@ import assert from "node:assert/strict"
 import { test } from "node:test"
 import { openTab, until } from "./support/chromium.mjs"
 import { countKnocks, hear, level, tapSpeakers } from "./support/listening.mjs"
-import { refuseFirstContext } from "./support/refusals.mjs"
+import { ignoreFirstResume, refuseFirstContext } from "./support/refusals.mjs"
 
 // Abe leaves three holes in the first second, and one more at 0:06.
 const address = "/#evensong-140-2a48-2a41-2a48-2a41-2a48-2a41-108a48"
@@ -23,10 +23,29 @@ async function knocksUntilTheEnd(tab) {
   return countKnocks(start.all.concat(rest.all))
 }
 
-test("a second try brings the sound, and only the knock that's still to come", async t => {
-  const tab = await openTab(t, { address, prepare: [tapSpeakers, refuseFirstContext] })
-  await tab.click("Hear it again")
-  await passEarlyHoles(tab)
-  await tryAgain(tab)
-  assert.equal(await knocksUntilTheEnd(tab), 1)
-})
+// Runs in the page, and holds the synthesizer back until `finishLoading` is called.
+function loadSlowly() {
+  const { addModule } = Worklet.prototype
+  const loading = new Promise(resolve => { window.finishLoading = resolve })
+  Worklet.prototype.addModule = function (...args) {
+    return loading.then(() => addModule.apply(this, args))
+  }
+}
+
+// Each is a way to hold the sound back, and a way for it to come after all.
+const delays = {
+  "a second try opens the audio": [refuseFirstContext, tryAgain],
+  "a second try gets an answer": [ignoreFirstResume, tryAgain],
+  "the browser relents by itself": [ignoreFirstResume, tab => tab.run(() => contexts[0].resume())],
+  "the synthesizer loads at last": [loadSlowly, tab => tab.run(() => finishLoading())],
+}
+
+for (const [event, [holdBack, release]] of Object.entries(delays)) {
+  test(`when ${event}, the only knock is the one that's still to come`, async t => {
+    const tab = await openTab(t, { address, prepare: [tapSpeakers, holdBack] })
+    await tab.click("Hear it again")
+    await passEarlyHoles(tab)
+    await release(tab)
+    assert.equal(await knocksUntilTheEnd(tab), 1)
+  })
+}
