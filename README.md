@@ -51,7 +51,7 @@ Where the proofs stop:
   - The measure is hiss, which is the power from 4 to 6 kHz. Over the next half second, the whole choir's hiss is more than three times what it would have been had that singer stayed fresh. That's so however many others are tired, breathing or gasping, soft or very loud, on devices from 44.1 to 192 kHz.
   - Its limit is that singers who tire within half a second of each other give one warning. They triple the hiss together, and not each alone.
   - To leave room for it, the choir's tired voices are together no breathier than two spent ones, and its gasps no louder than one at its height. The chord is heard through a warning, and nothing clips. A breath has no note in it.
-- **That the knocks match the list of holes.** Tests conduct, pause, replay and scrub the page, and time the knocks in the samples.
+- **That the knocks match the list of holes.** Tests conduct, pause, replay and scrub the page, and time the knocks in the samples. A knock that can't be sounded within half a second is dropped, so sound that comes late brings no old ones (test/late-sound.mjs).
 - **That the sound reaches the speakers.** test/speakers.mjs records the built page's output in Chromium. It finds the chord in both channels, a warning, a hole with one knock, silence in a pause, and sound again after the browser has suspended it.
 - **That a browser with no sound gets a notice,** and can still be conducted. test/no-sound.mjs tries five ways to refuse, and four to stay silent with no error. The notice comes if there's no sound within two seconds of asking, and the choir pauses if the browser stops it later. If the browser only refused to open or start its audio, it's asked again when you resume, and the notice goes if it agrees.
 - That a hole is blamed on the right singer, and the count of gasps. Of those who had its note, after any change of chord, that's the last to fall silent or leave.

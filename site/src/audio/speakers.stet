@@ -3,6 +3,9 @@ import browser
 import sound
 import ./synth { Hearing, Synth }
 
+// Any later than this, a knock would mark the wrong moment, and is dropped.
+const latest_knock = 0.5s
+
 pub port Speakers {
   // A browser allows sound only after a click or a key press, so call this from one.
   wake()
@@ -20,6 +23,9 @@ pub BrowserSpeakers is Speakers {
 var audio: AudioContext? = none
 var wanted = Hearing {}
 
+// When each knock came due, for those that the synthesizer hasn't been given yet.
+var waiting_knocks = List<MonotonicTime>()
+
 // A browser that refused is asked again at each wake, but the synthesizer is loaded only once.
 var was_refused = false
 var lacks_synth = false
@@ -31,7 +37,15 @@ var is_running = false
 var has_synth = false
 pub live is_audible = @is_running and @has_synth
 
-fn set_wanted(hearing: Hearing) { @wanted = hearing }
+fn set_wanted(hearing: Hearing) {
+  for _ in @wanted.knocks..hearing.knocks { @waiting_knocks.push(Clock.monotonic()) }
+  @wanted = hearing
+}
+
+fn take_timely_knocks() -> Int {
+  now = Clock.monotonic()
+  replace(edit @waiting_knocks, []).count(due => now - due <= latest_knock)
+}
 
 action wake_audio() {
   overlap if running
@@ -73,9 +87,12 @@ task run_synth {
 
   node.connect(context.destination)
   @has_synth = true
+  var knocks = 0
   loop {
-    hearing = @wanted
+    if @is_running { knocks += take_timely_knocks() }
+    (given, was_running) = (@wanted, @is_running)
+    hearing = Hearing { ..given, knocks }
     await synth.run((edit it) => it.play(hearing))
-    await until @wanted != hearing
+    await until @wanted != given or @is_running != was_running
   }
 }
