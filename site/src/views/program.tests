@@ -30,6 +30,15 @@ test "a best is kept for its own piece, and a worse try doesn't replace it" {
   expect tab.texts(css(".piece small")) == ["Gentle · best 0:07", "Restless", "Perilous"]
 }
 
+test "a best isn't lost to a friend's link that's opened in the middle of it" {
+  set_time_limit(120s)
+  tab = conduct()
+  wait(3s)
+  tab.visit("/#aurora-20")
+  tab.click("Pieces")
+  expect tab.texts(css(".piece small")) == ["Gentle · best 0:03", "Restless", "Perilous"]
+}
+
 test "a whole round unbroken earns a star" {
   tab = open_tab("/")
   tab.store(:local, "bests", `{"longest": {"aurora": 1599, "vault": 1600}}`)
