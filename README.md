@@ -19,7 +19,7 @@ There are three pieces. Each is a ring of eight chords that takes 80 seconds, an
 
 A knock sounds as each listed hole opens, and at no other time. Holes that open together share one. Starting, resuming or jumping into the middle of a hole gives none, and playing from its very first moment does. While you conduct, it comes up to a twentieth of a second after the note drops out, since a note that's covered within that tick isn't a hole.
 
-Hints are on until you turn them off, and "Watch it done" gives a demonstration. Your longest unbroken time in each piece is saved in the browser when a performance ends, and a whole round's worth earns a star.
+Hints are on until you turn them off, and "Watch it done" gives a demonstration. Your longest unbroken time in each piece is saved in the browser whenever you pause, finish or leave, and a whole round's worth earns a star. Your latest performance is saved too, if it's no more than an hour, and "Hear your last" brings it back until your next one replaces it.
 
 ## The rules, and how they're kept
 
@@ -56,6 +56,7 @@ Where the proofs stop:
 - **That a browser with no sound gets a notice,** and can still be conducted. test/no-sound.mjs tries five ways to refuse, and four to stay silent with no error. The notice comes if there's no sound within two seconds of asking, and the choir pauses if the browser stops it later. If the browser only refused to open or start its audio, it's asked again when you resume, and the notice goes if it agrees.
 - That a hole is blamed on the right singer, and the count of gasps. Of those who had its note, after any change of chord, that's the last to fall silent or leave.
 - That a link is copied and opened, and that one which is cut short is refused. An older link, without "begin" and "end", can't show that it was cut, and no link shows a changed digit that still makes sense.
+- That your latest performance and your best outlast a reload, a closed tab and a friend's link. A crash loses what was sung since the last pause.
 - That old links keep their meaning. They hold cues and not sound, so changing a piece or the rates of breathing would alter or break them. A test keeps one for each piece.
 - That a round of each piece can be held with no hole and no gasp, at one cue in three quarters of a second.
 - What the page draws, the figures that it shows, and the pointer, touch and keys.

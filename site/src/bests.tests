@@ -31,3 +31,21 @@ test "however and whenever a performance is left, it can be heard again, and its
   expect later.texts(css("hgroup > *")) == ["Held, with 1 hole", "Evensong, 0:03"]
   expect later.is_visible("Conduct again")
 }
+
+test "a best that was saved in a pause is still new at the end" {
+  set_time_limit(120s)
+  tab = conduct()
+  wait(2s)
+  for button in ["Pause", "Finish"] { tab.click(button) }
+  expect tab.texts(css(".figures div"))[0] == "Longest unbroken · new best 0:02"
+}
+
+test "the last performance is offered only if there is one, and a damaged one says so" {
+  tab = open_tab("/")
+  tab.resize(320, 568)
+  expect not tab.is_visible("Hear your last")
+  tab.store(:local, "latest", `"begin-evensong-40"`)
+  expect not tab.overflows_horizontally(css("html"))
+  tab.click("Hear your last")
+  expect tab.has_text(css(".toast"), "can't be read") and tab.is_visible("Begin")
+}

@@ -3,6 +3,7 @@ import ./audio/speakers { Speakers }
 import ./audio/synth { Hearing }
 import ./bests
 import ./knocks
+import ./latest
 import ./metronome { Metronome }
 import ./rules/choir { Cue }
 import ./rules/coach { advise, ticks_between_cues }
@@ -51,7 +52,11 @@ pub fn give(cue: Cue) {
 }
 
 pub fn pause() {
-  if @phase == :conducting { @phase = :paused }
+  if @phase == :conducting {
+    @phase = :paused
+    save()
+  }
+
   if @phase == :replaying { @phase = :reviewing }
 }
 
@@ -76,15 +81,21 @@ pub fn toggle_pause() {
 pub fn finish() {
   // A performance that ends before its first tick leaves nothing to hear.
   @phase = if @performance.length() == 0 { :choosing } else { :reviewing }
-  if @conductor == :player {
-    @is_new_best = bests.offer(@performance.choir.piece, @performance.longest_unbroken)
-  }
+  save()
 }
 
-pub fn review_shared(take recording: Recording) {
+// This is done whenever the conducting stops, since a pause may turn out to be the end.
+fn save() {
+  if @conductor != :player or @performance.length() == 0 { return }
+  if bests.offer(@performance.choir.piece, @performance.longest_unbroken) { @is_new_best = true }
+  latest.keep(@performance)
+}
+
+pub fn review(take recording: Recording, who: Conductor) {
+  pause()
   choose(recording.choir.piece)
   @performance = recording
-  @conductor = :friend
+  @conductor = who
   @phase = :reviewing
 }
 

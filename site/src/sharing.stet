@@ -24,7 +24,7 @@ task open_link {
 
   if @fragment.is_empty() { return }
   if link.read(@fragment) is some(recording) {
-    session.review_shared(recording)
+    session.review(recording, :friend)
 
     // Once they move on, the address shouldn't still name someone else's performance.
     await until not session.is_over

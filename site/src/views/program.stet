@@ -1,9 +1,19 @@
 // The first screen, which says what the page is and offers the pieces.
 import icons { Icon }
+import widgets/toasts
 import ../bests
+import ../latest
 import ../rules/pieces { Piece, round_ticks }
 import ../rules/ticks { clock_text }
 import ../session
+
+fn hear_latest() {
+  if latest.recall() is some(recording) {
+    session.review(recording, :player)
+  } else {
+    toasts.show("Your last performance can't be read.", kind: :error)
+  }
+}
 
 pub view Program() {
   <div class="program">
@@ -17,6 +27,9 @@ pub view Program() {
           <Icon name={icons.volume_2}/>"Begin"
         </button>
         <button class="ghost" on.click={session.begin(:coach)}>"Watch it done"</button>
+        if latest.is_kept {
+          <button class="ghost" on.click={hear_latest()}>"Hear your last"</button>
+        }
       </div>
     </div>
     <div class="pieces" role="group" aria-label="Piece">
