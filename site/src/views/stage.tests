@@ -70,6 +70,21 @@ test "a finger drags and taps, and an interrupted touch does nothing" {
   expect tab.name_of(singer(:kira)) == "Kira, C5, breathing"
 }
 
+// Touches a singer, and lets go this many pixels further down.
+fn slide(tab: BrowserTab, member: Member, pixels: F64) {
+  (x, y) = above(tab, member, 0.0)
+  tab.finger_down(css("#risers"), x, y)
+  tab.finger_move(css("#risers"), x, y + pixels)
+  tab.finger_up()
+}
+
+test "on a phone held sideways, a tap that slides five pixels is a breath" {
+  tab = conduct()
+  tab.resize(844, 390)
+  slide(tab, :hana, 5.0)
+  expect tab.name_of(singer(:hana)) == "Hana, F4, breathing"
+}
+
 test "the keys pick, move and rest a singer" {
   tab = conduct()
   for key in ["shift+c", "left", "down", "down", "a", "right", "up"] { tab.press(key) }
