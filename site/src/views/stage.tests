@@ -1,4 +1,4 @@
-import test_tabs { BrowserTab, css, wait }
+import test_tabs { BrowserTab, css, open_tab, wait }
 import ../helpers { conduct, singer }
 
 with test_tabs
@@ -83,6 +83,22 @@ test "on a phone held sideways, a tap that slides five pixels is a breath" {
   tab.resize(844, 390)
   slide(tab, :hana, 5.0)
   expect tab.name_of(singer(:hana)) == "Hana, F4, breathing"
+}
+
+// Greta has the shortest way to go, from D4 up to F4.
+test "on any screen, a small slide is a breath, and a drag to the next string isn't" {
+  set_time_limit(120s)
+  (width, height) = each((568, 320), (844, 300), (844, 390), (320, 568), (1280, 800))
+  tab = open_tab("/")
+  for button in [css("#piece-vault"), "Begin"] { tab.click(button) }
+  tab.resize(width, height)
+  for (member, pixels) in [(Member.abe, -9.0), (Member.caleb, 6.0), (Member.lucia, 7.0)] {
+    slide(tab, member, pixels)
+    expect tab.name_of(singer(member)).ends_with("breathing")
+  }
+
+  slide(tab, :greta, -3.0 * tab.bounding_box(css("#risers")).height / 41.0)
+  expect tab.name_of(singer(:greta)) == "Greta, F4, easy"
 }
 
 test "the keys pick, move and rest a singer" {
