@@ -2,13 +2,19 @@
 import ../rules/choir { Choir, Cue }
 import ../rules/members { Member }
 import ../rules/pitch { Pitch }
+import ./layout { semitones_in }
+
+// A hand slips by this many pixels, however small the stage is.
+const longest_slip = 10.0
 
 // `aim` is the height that they've been pulled to, which may be between notes or out of range.
-pub data Grip { member: Member, from: Pitch, aim: F64, has_strayed: Bool = false }
+pub data Grip { member: Member, from: Pitch, aim: F64, has_strayed: Bool = false, furthest_pixels: F64 = 0.0 }
 
 pub fn Grip.new(member: Member, from: Pitch) -> Grip { Grip { member, from, aim: F64(from) } }
 
-pub fn Grip.pull(edit self, semitones: F64) {
+pub fn Grip.pull(edit self, pixels: F64, stage_height: F64) {
+  semitones = semitones_in(pixels, stage_height)
+  @furthest_pixels = max(@furthest_pixels, pixels.abs())
   @aim = F64(@from) + semitones
   if semitones.abs() > 0.8 { @has_strayed = true }
 }
@@ -19,7 +25,9 @@ pub fn Grip.target(self, choir: Choir) -> Pitch {
 
 // A hurried click often slides a little, and is still meant as a breath.
 pub fn Grip.cue(self, choir: Choir) -> Cue {
-  if @has_strayed { :cross(@member, @target(choir)) } else { :breathe(@member) }
+  target = @target(choir)
+  is_slip = @furthest_pixels <= longest_slip and target == choir.singer(@member).pitch
+  if @has_strayed and not is_slip { :cross(@member, target) } else { :breathe(@member) }
 }
 
 // Where to draw them, which is never off their rail.

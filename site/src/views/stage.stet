@@ -6,7 +6,7 @@ import ../rules/members { Member }
 import ../rules/pitch { note_name }
 import ./figure { Figure }
 import ./grip { Grip }
-import ./layout { depth, exact_depth, semitones_in }
+import ./layout { depth, exact_depth }
 import ./rose { Rose }
 import ./strings { Strings }
 
@@ -66,8 +66,8 @@ view Column(choir: Choir, member: Member, takes_cues: Bool, suggested: Cue?, on.
 
   fn follow_pointer() {
     risers = page.rect("#risers") else return
-    semitones = semitones_in(@pressed_y - @drag.pointer.y, risers.height)
-    if edit @grip is some(held) { held.pull(semitones) }
+    pixels = @pressed_y - @drag.pointer.y
+    if edit @grip is some(held) { held.pull(pixels, risers.height) }
   }
 
   fn let_go() {
