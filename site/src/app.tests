@@ -93,7 +93,7 @@ test "the choir waits while the help is read" {
 
 test "each screen fits a phone, and the list of holes isn't cut off" {
   tab = open_tab("/#evensong-100-20a48")
-  tab.resize(each(390, 1280), 760)
+  tab.resize(each(320, 390, 1280), 760)
   expect tab.texts(css("tbody tr:has(button)")) == ["0:01 F2 4.0 s Abe crossed away"]
   expect tab.bounding_box(css("table")).width <= tab.bounding_box(css(".holes")).width
   for button in ["Pieces", "Begin", "Pause"] {
