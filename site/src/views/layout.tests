@@ -104,7 +104,7 @@ test "a review of any length, on any screen, has headings and times that can be 
     tab.resize(width, 800)
     wait(0.1s)
     expect tab.texts(css(".headings span")).any(text => not text.is_empty())
-    expect not tab.overflows_horizontally(css(".headings, .headings span, td"))
+    expect not tab.overflows_horizontally(css(".headings, .headings span, .data-table, th, td"))
   }
 }
 
