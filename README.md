@@ -61,7 +61,7 @@ Where the proofs stop:
 - That a round of each piece can be held with no hole and no gasp, at one cue in three quarters of a second.
 - What the page draws, the figures that it shows, and the pointer, touch and keys.
 - That all twelve singers and the hint are in view while you conduct, on screens down to 568 by 320.
-- That a review's times and headings can be read in full. The timeline names each chord, or past two rounds, each round. Where those won't fit, it gives times or every few rounds, and a last stretch that's too short has no heading.
+- That a review's times, causes and headings can be read in full, on screens from 320 wide. The timeline names each chord, or past two rounds, each round. Where those won't fit, it gives times or every few rounds, and a last stretch that's too short has no heading.
 
 Nobody has listened to it yet, and no test can say that a warning sounds like a breath.
 

@@ -21,10 +21,10 @@ fn row_for(hole: Hole) -> Row {
 pub view HoleList(holes: [Hole], on.hear: Int) {
   live rows = holes.map(row_for)
   live columns = [
-    data_table.column("from", "At", width: 96),
-    data_table.column("pitch", "Note", width: 72),
-    data_table.column("ticks", "For", width: 68),
-    data_table.column("cause", "Why", width: 120, cell_class: "wrap"),
+    data_table.column("from", "At", width: 88),
+    data_table.column("pitch", "Note", width: 60),
+    data_table.column("ticks", "For", width: 54),
+    data_table.column("cause", "Why", width: 84, cell_class: "wrap"),
   ]
   live table = data_table.table(@rows, row => "{row.from} {row.pitch}", @columns, is_paged: false)
 

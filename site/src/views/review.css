@@ -15,6 +15,7 @@ hgroup p { margin: 0 }
 .encore { display: flex; flex: 1; gap: 12px; min-height: 300px }
 .holes { flex: none; width: 376px; contain: size }
 .holes > :global(*) { margin-inline: 0 }
+.holes :global(:is(th, td)) { padding-inline: 6px }
 .holes :global(tr > :last-child) { padding-inline-start: 12px }
 
 @media (width < 1000px) {
