@@ -8,7 +8,13 @@ import ./layout { semitones_in }
 const longest_slip = 10.0
 
 // `aim` is the height that they've been pulled to, which may be between notes or out of range.
-pub data Grip { member: Member, from: Pitch, aim: F64, has_strayed: Bool = false, furthest_pixels: F64 = 0.0 }
+pub data Grip {
+  member: Member,
+  from: Pitch,
+  aim: F64,
+  has_strayed: Bool = false,
+  furthest_pixels: F64 = 0.0,
+}
 
 pub fn Grip.new(member: Member, from: Pitch) -> Grip { Grip { member, from, aim: F64(from) } }
 
@@ -23,7 +29,8 @@ pub fn Grip.target(self, choir: Choir) -> Pitch {
   choir.piece.open_notes(choir.tick).min_by(pitch => (F64(pitch) - @aim).abs()) else @from
 }
 
-// A hurried click often slides a little, and is still meant as a breath.
+// A hurried click often slides a little, and is still meant as a breath. On a short stage the next
+// string may be within a slip, and reaching it then counts as a drag.
 pub fn Grip.cue(self, choir: Choir) -> Cue {
   target = @target(choir)
   is_slip = @furthest_pixels <= longest_slip and target == choir.singer(@member).pitch
