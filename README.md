@@ -42,6 +42,8 @@ Hints are on until you turn them off, and "Watch it done" gives a demonstration.
 Where the proofs stop:
 
 - They cover calls that return, and don't rule out a panic.
+- They take the music as given. The singers' ranges, the chord and loudness of each moment, and when the chord falls apart could all be changed with every claim still true, so only tests keep those.
+- A warning is proved to come early enough, and a knock to come in turn. That the one isn't too early, or the other too late, is only tested.
 - The last two end at what's handed to the speakers, and start again at what the synthesizer receives. The way between, in audio/speakers.stet, is only tested, and so is every sample.
 - They cover each step of session.stet, such as a tick or a jump. That the clock and the controls take the right step at the right time is only tested. Those proofs also rely on Stet's experimental model of a page.
 
