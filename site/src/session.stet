@@ -154,7 +154,7 @@ fn replay_tick() {
   claim knocks.count == old knocks.count + knocks_due(old @phase, @performance.holes, @playhead)
 
   seek(@playhead + 1)
-  if @playhead == @performance.length() { pause() }
+  if @playhead == @performance.length() { @phase = :reviewing }
 }
 
 task keep_time {
