@@ -19,7 +19,24 @@ There are three pieces. Each is a ring of eight chords that takes 80 seconds, an
 
 A knock sounds as each listed hole opens, and at no other time. Holes that open together share one. Starting, resuming or jumping into the middle of a hole gives none, and playing from its very first moment does. While you conduct, it comes up to a twentieth of a second after the note drops out, since a note that's covered within that tick isn't a hole.
 
-Hints are on until you turn them off, and "Watch it done" gives a demonstration. Your longest unbroken time in each piece is saved in the browser whenever you pause, finish or leave, and a whole round's worth earns a star. Your latest performance is saved too, if it's no more than an hour, and "Hear your last" brings it back until your next one replaces it.
+Hints are on until you turn them off, and "Watch it done" gives a demonstration. Your longest unbroken time in each piece is saved in the browser whenever you pause, finish or leave, and 80 seconds earn a star. Your latest performance is saved too, if it's no more than an hour, and "Hear your last" brings it back until your next one replaces it.
+
+## Writing your own
+
+"Write your own" opens a title and the chosen piece's chords. Each line is a chord: a name, a colon, its parts from the bottom up, and a loudness (p, mp, mf, f or ff).
+
+    Fmaj7: F2 C3 A3 E4 - C5 p
+
+- A title has 1 to 40 characters, and a name 1 to 12, without a colon. Blank lines and spare spaces don't count.
+- A piece has 2 to 16 chords, all with the same number of parts, from 2 to 10. A dash is a part that rests.
+- A note is A to G, perhaps one of # ♯ b ♭, and an octave. Each is higher than the one before it, and is shown as its chord spells it.
+- A chord must be singable: each note can have a singer of its own at once, and each of the twelve can reach some note.
+
+Each bad line is listed with its reason, and each good chord has "Listen", which has a fresh choir sing it for two seconds.
+
+The choir begins in the most even seating that makes the first chord whole, which has the least sum of the squares of the numbers on each note. In a tie Abe takes the lowest note that he can, then Boris, and so on. A round is once through the ring, at ten seconds a chord. Of two equally near notes at a change, a singer takes the lower. A piece may be too hard to hold.
+
+Up to twelve pieces are saved in the browser. A best survives an edit of the title, names or spelling, and any other edit clears it. A link and "Hear your last" carry the piece as it was sung, whatever is edited or deleted later. "Keep this piece" saves it, unless you have an identical one. A link whose piece breaks a rule is refused.
 
 ## The rules, and how they're kept
 
