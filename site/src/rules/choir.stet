@@ -57,6 +57,11 @@ pub fn Choir.next_chord(self) -> read Chord { @piece.chord_after(@tick) }
 
 pub fn Choir.loudness(self) -> Loudness { @piece.loudness_at(@tick) }
 
+// Names an open note. One that has yet to enter is spelled by the chord that it enters with.
+pub fn Choir.spell(self, pitch: Pitch) -> Text {
+  if @chord().parts.has(some(pitch)) { @chord().spell(pitch) } else { @next_chord().spell(pitch) }
+}
+
 // The notes that a member could take now, from the lowest up.
 pub fn Choir.choices(self, member: Member) -> List<Pitch> {
   @piece.open_notes(@tick).filter(pitch => member.can_reach(pitch)).sorted()

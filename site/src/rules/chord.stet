@@ -1,16 +1,25 @@
 // A chord, and how each of its notes leads to the next chord.
-import ./pitch { Pitch, note }
+import ./pitch { Note, Pitch, read_note }
 import ./singer { Loudness }
 
 // A part is one line of the harmony, and has the same position in each chord of a piece. It's none
 // while that line rests. No two parts share a note, or its holes would be listed twice.
-pub data Chord { name: Text, parts: List<Pitch?>, loudness: Loudness }
+pub data Chord { name: Text, parts: List<Pitch?>, spellings: List<Note>, loudness: Loudness }
   where every later, part in parts { part is none or not parts[..later].has(part) }
 
 // Reads notes that are written from the bottom up, with a dash for a rest, as in "F2 C3 - A3".
 pub fn Chord.new(name: Str, notes: Str, loudness: Loudness) -> Chord {
-  parts = notes.split(' ').list().map(word => if word == "-" { none } else { some(note(word)) })
-  Chord { name, parts, loudness }
+  written = notes.split(' ').list().map(word => {
+    if word == "-" { none } else { some(read_note(word) else panic("no note has that name")) }
+  })
+
+  spellings = written.filter_map(part => part)
+  Chord { name, parts: written.map(part => part?.pitch), spellings, loudness }
+}
+
+pub fn Chord.spell(self, pitch: Pitch) -> Text {
+  @spellings.first_where(note => note.pitch == pitch)?.name
+    else panic("a chord spells only its own notes")
 }
 
 pub spec fn are_distinct(notes: [Pitch]) -> Bool {
@@ -62,4 +71,9 @@ test "each part leads to its own next note, and one that was resting enters" {
   expect first.notes() == [48, 64, 67]
   expect first.notes().map(pitch => first.lead(pitch, second)) == [48, 65, 67]
   expect first.entering(second) == [57]
+}
+
+test "a chord spells its notes as they were written" {
+  chord = Chord("D", "D3 Bb3 F#4 G♭5", :p)
+  expect chord.notes().map(pitch => chord.spell(pitch)) == ["D3", "B♭3", "F♯4", "G♭5"]
 }

@@ -2,7 +2,7 @@
 import ./choir { Choir, Cue }
 import ./members { Member }
 import ./pieces { is_change_near, ticks_until_change }
-import ./pitch { Pitch, note_name }
+import ./pitch { Pitch }
 import ./singer { Singer, breath_ticks, full_air }
 import ./ticks { ticks_per_second }
 
@@ -33,13 +33,15 @@ pub fn Advice.cue(self) -> Cue {
   }
 }
 
-pub fn Advice.describe(self) -> Text {
+pub fn Advice.describe(self, choir: Choir) -> Text {
   match self {
-    :fill(member, pitch) => "{note_name(pitch)} is missing! Drag {member.title} to it."
-    :prepare(member, pitch, coming) =>
-      "{note_name(coming)} is coming. Drag {member.title} to {note_name(pitch)} to meet it."
+    :fill(member, pitch) => "{choir.spell(pitch)} is missing! Drag {member.title} to it."
+    :prepare(member, pitch, coming) => {
+      name = choir.next_chord().spell(coming)
+      "{name} is coming. Drag {member.title} to {choir.spell(pitch)} to meet it."
+    }
     :cover(member, pitch, neighbor) =>
-      "{neighbor.title} needs cover before breathing. Drag {member.title} to {note_name(pitch)}."
+      "{neighbor.title} needs cover before breathing. Drag {member.title} to {choir.spell(pitch)}."
     :rest(member) => "{member.title} is running low, and can be spared. Click for a breath."
   }
 }

@@ -21,7 +21,8 @@ fn caption() -> Text {
     return "The choirmaster is conducting. Press Finish when you'd like a turn."
   }
 
-  @advice?.describe() else "Click a singer to grant a breath. Drag one up or down to another note."
+  @advice?.describe(session.on_stage)
+    else "Click a singer to grant a breath. Drag one up or down to another note."
 }
 
 pub view Concert() {

@@ -3,23 +3,25 @@ import fields
 import icons { Icon }
 import extra/data_table
 import ../rules/holes { Hole }
-import ../rules/pitch { Pitch, note_name }
+import ../rules/pieces { Piece }
+import ../rules/pitch { Pitch }
 import ../rules/ticks { clock_text, seconds_text }
 
-data Row { from: Int, pitch: Pitch, ticks: Int, cause: Text }
+data Row { from: Int, pitch: Pitch, note: Text, ticks: Int, cause: Text }
 Row is fields.Fields
 
-fn row_for(hole: Hole) -> Row {
+fn row_for(piece: Piece, hole: Hole) -> Row {
   Row {
     from: hole.from,
     pitch: hole.pitch,
+    note: piece.chord_at(hole.from).spell(hole.pitch),
     ticks: hole.to - hole.from,
     cause: hole.cause.describe(),
   }
 }
 
-pub view HoleList(holes: [Hole], on.hear: Int) {
-  live rows = holes.map(row_for)
+pub view HoleList(piece: Piece, holes: [Hole], on.hear: Int) {
+  live rows = holes.map(hole => row_for(piece, hole))
   live columns = [
     data_table.column("from", "At", width: 88),
     data_table.column("pitch", "Note", width: 60),
@@ -33,12 +35,12 @@ pub view HoleList(holes: [Hole], on.hear: Int) {
       match field {
         "from" => <button
           class="ghost small"
-          aria-label="Hear the missing {note_name(row.pitch)} at {clock_text(row.from)}"
+          aria-label="Hear the missing {row.note} at {clock_text(row.from)}"
           on.click={on.hear(row.from)}
         >
           <Icon name={icons.play}/>{clock_text(row.from)}
         </button>
-        "pitch" => "{note_name(row.pitch)}"
+        "pitch" => "{row.note}"
         "ticks" => "{seconds_text(row.ticks)}"
         else => "{row.cause}"
       }

@@ -21,7 +21,11 @@ pub view Review() {
     <Stage choir={session.on_stage} takes_cues={false} on.cue={}/>
     if not session.performance.holes.is_empty() {
       <div class="holes">
-        <HoleList holes={session.performance.holes} on.hear={session.hear_moment(value)}/>
+        <HoleList
+          piece={session.performance.choir.piece}
+          holes={session.performance.holes}
+          on.hear={session.hear_moment(value)}
+        />
       </div>
     }
   </div>

@@ -3,7 +3,6 @@ import page
 import extra/sortable/dragging
 import ../rules/choir { Choir, Cue }
 import ../rules/members { Member }
-import ../rules/pitch { note_name }
 import ./figure { Figure }
 import ./grip { Grip }
 import ./layout { depth, exact_depth }
@@ -109,7 +108,7 @@ view Column(choir: Choir, member: Member, takes_cues: Bool, suggested: Cue?, on.
       id="singer-{member.name}"
       class="plain singer"
       disabled={not takes_cues}
-      aria-label="{member.title}, {note_name(@singer.pitch)}, {@singer.sound().mood().name}"
+      aria-label="{member.title}, {choir.spell(@singer.pitch)}, {@singer.sound().mood().name}"
       style.top="{exact_depth(@grip?.height() else F64(@singer.pitch))}%"
       on.click={click(event)}
       on.pointerdown={press(event)}

@@ -1,8 +1,9 @@
 // The chord's notes, drawn as strings across the stage. Each has its name on the left, and on the
 // right, what's about to become of it.
 import ../rules/choir { Choir }
+import ../rules/chord { Chord }
 import ../rules/pieces { is_change_near }
-import ../rules/pitch { Pitch, note_name }
+import ../rules/pitch { Pitch }
 import ./layout { depth }
 
 const middle_c = 60
@@ -24,7 +25,7 @@ pub view Strings(choir: Choir) {
       class.broken={now is not none and not is_sung}
       style.top="{depth(pitch)}%"
     >
-      <span class="note">{note_name(pitch)}</span>
+      <span class="note">{choir.spell(pitch)}</span>
       <svg
         viewBox="0 0 120 10"
         preserveAspectRatio="none"
@@ -34,16 +35,16 @@ pub view Strings(choir: Choir) {
         <path d={wave}/>
       </svg>
       if next is some(coming) and @unclaimed.has(coming) {
-        <span class="coming unclaimed">{note_name(coming)}<small>" needs a voice"</small></span>
+        <span class="coming unclaimed">{choir.next_chord().spell(coming)}<small>" needs a voice"</small></span>
       } else if next != now {
-        <span class="coming">{describe_change(now, next)}</span>
+        <span class="coming">{describe_change(now, next, choir.next_chord())}</span>
       }
     </div>
   }
 }
 
-fn describe_change(now: Pitch?, next: Pitch?) -> Text {
+fn describe_change(now: Pitch?, next: Pitch?, next_chord: Chord) -> Text {
   to = next else return "ends"
-  from = now else return "+ {note_name(to)}"
-  "{if to > from { "↑" } else { "↓" }} {note_name(to)}"
+  from = now else return "+ {next_chord.spell(to)}"
+  "{if to > from { "↑" } else { "↓" }} {next_chord.spell(to)}"
 }

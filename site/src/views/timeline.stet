@@ -1,7 +1,7 @@
 // The whole performance at a glance. Each note is a band as thick as its voices, with its holes in
 // red.
 import page
-import ../rules/pitch { note_name }
+import ../rules/pitch { note }
 import ../rules/recording { Recording }
 import ../rules/ticks { clock_text }
 import ./headings { choose_headings }
@@ -11,8 +11,8 @@ pub view Timeline(performance: Recording, playhead: Int, on.seek: Int) {
   <div class="timeline">
     <Headings performance={performance}/>
     <div class="roll">
-      for pitch in [48, 60, 72] {
-        <span class="guide" style.top="{depth(pitch)}%">{note_name(pitch)}</span>
+      for name in ["C3", "C4", "C5"] {
+        <span class="guide" style.top="{depth(note(name))}%">{name}</span>
       }
       <Bands performance={performance}/>
     </div>
