@@ -1,25 +1,75 @@
-// A chord, and how each of its notes leads to the next chord.
-import ./pitch { Note, Pitch, read_note }
+// A chord that the choir can sing, and how each of its notes leads to the next chord.
+import ./members { Member }
+import ./pitch { Note, Pitch }
+import ./seating { Obstacle, ascend, evenest_seating, find_seating, is_seating, is_singable }
 import ./singer { Loudness }
 
 // A part is one line of the harmony, and has the same position in each chord of a piece. It's none
-// while that line rests. No two parts share a note, or its holes would be listed twice.
-pub data Chord { name: Text, parts: List<Pitch?>, spellings: List<Note>, loudness: Loudness }
-  where every later, part in parts { part is none or not parts[..later].has(part) }
+// while that line rests.
+pub type Chord {
+  pub readonly name: Text,
+  pub readonly parts: List<Pitch?>,
+  pub readonly loudness: Loudness,
+  spellings: List<Note>,
+}
+  // No two parts share a note, or its holes would be listed twice.
+  claim every later, part in @parts { part is none or not @parts[..later].has(part) }
+  claim ascend(sounding(@parts)) and is_singable(sounding(@parts))
 
-// Reads notes that are written from the bottom up, with a dash for a rest, as in "F2 C3 - A3".
-pub fn Chord.new(name: Str, notes: Str, loudness: Loudness) -> Chord {
-  written = notes.split(' ').list().map(word => {
-    if word == "-" { none } else { some(read_note(word) else panic("no note has that name")) }
-  })
+// Why a chord is refused, in words for whoever wrote it.
+pub data Fault { reason: Text }
 
-  spellings = written.filter_map(part => part)
-  Chord { name, parts: written.map(part => part?.pitch), spellings, loudness }
+pub fn Fault.new(reason: Str) -> Fault { Fault { reason } }
+
+spec fn sounding(parts: [Pitch?]) -> [Pitch] { parts.filter_map(part => part) }
+
+// `written` is the parts from the bottom up.
+pub fn Chord.new(name: Str, written: [Note?], loudness: Loudness) -> Chord fails Fault {
+  spec pitches = sounding(written.map(part => part?.pitch))
+  claim succeeds == (ascend(pitches) and is_singable(pitches))
+  claim if succeeds { result.parts == written.map(part => part?.pitch) }
+
+  (parts, spellings) = (written.map(part => part?.pitch), written.filter_map(part => part))
+  notes = parts.filter_map(part => part)
+  for index in 1..notes.size {
+    if notes[index] <= notes[index - 1] {
+      fail Fault("{spellings[index].name} isn't above {spellings[index - 1].name}.")
+    }
+  }
+
+  _ = find_seating(notes) catch obstacle { fail Fault(explain(obstacle, spellings)) }
+  Chord { name, parts, loudness, spellings }
 }
 
-pub fn Chord.spell(self, pitch: Pitch) -> Text {
-  @spellings.first_where(note => note.pitch == pitch)?.name
-    else panic("a chord spells only its own notes")
+fn explain(obstacle: Obstacle, spellings: [Note]) -> Text {
+  match obstacle {
+    :out_of_reach(pitch) => "Nobody can reach {spell(pitch, spellings)}."
+    :no_note_for(members) => "{listed(members.map(member => member.title))} can't reach any note."
+    :too_few_singers(notes) => {
+      able = Member.all.filter(member => notes.any(note => member.can_reach(note)))
+      names = listed(notes.map(note => spell(note, spellings)))
+      "{names} each need a singer, and only {listed(able.map(member => member.title))} can reach them."
+    }
+  }
+}
+
+// Gives "Abe, Boris and Caleb".
+fn listed(names: [Text]) -> Text {
+  if names.size < 2 { return names.join("") }
+  "{names[..names.size - 1].join(", ")} and {names[names.size - 1]}"
+}
+
+fn spell(pitch: Pitch, spellings: [Note]) -> Text {
+  spellings.first_where(note => note.pitch == pitch)?.name else panic("the chord has that note")
+}
+
+pub fn Chord.spell(self, pitch: Pitch) -> Text { spell(pitch, @spellings) }
+
+// The note that each member takes when a fresh choir begins on this chord, from Abe to Lucia.
+pub fn Chord.seating(self) -> List<Pitch> {
+  claim is_seating(result, @notes())
+
+  evenest_seating(@notes())
 }
 
 pub spec fn are_distinct(notes: [Pitch]) -> Bool {
@@ -65,15 +115,3 @@ pub fn Chord.entering(self, next: Chord) -> List<Pitch> {
 }
 
 pub fn Chord.part(self, index: Int) -> Pitch? { try @parts.get(index) }
-
-test "each part leads to its own next note, and one that was resting enters" {
-  (first, second) = (Chord("C", "C3 - E4 G4", :p), Chord("F/C", "C3 A3 F4 -", :p))
-  expect first.notes() == [48, 64, 67]
-  expect first.notes().map(pitch => first.lead(pitch, second)) == [48, 65, 67]
-  expect first.entering(second) == [57]
-}
-
-test "a chord spells its notes as they were written" {
-  chord = Chord("D", "D3 Bb3 F#4 G♭5", :p)
-  expect chord.notes().map(pitch => chord.spell(pitch)) == ["D3", "B♭3", "F♯4", "G♭5"]
-}

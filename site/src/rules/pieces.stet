@@ -1,5 +1,6 @@
 // The music. A piece is a ring of chords, which goes round for as long as the choir can hold it.
 import ./chord { Chord }
+import ./notation { read_chord }
 import ./pitch { Pitch, note }
 import ./singer { Loudness }
 import ./ticks { ticks_per_second }
@@ -18,36 +19,36 @@ pub table Piece | title: Str        | level: Str | blurb: Str {
 }
 
 const evensong_chords: List<Chord> = [
-  Chord("F", "F2 C3 A3 F4 - C5", :p),
-  Chord("Fmaj7", "F2 C3 A3 E4 - C5", :p),
-  Chord("F6", "F2 D3 A3 F4 - C5", :p),
-  Chord("Gm9", "G2 D3 B♭3 F4 A4 D5", :mp),
-  Chord("Am7", "A2 E3 C4 E4 G4 E5", :mp),
-  Chord("B♭maj9", "B♭2 F3 C4 D4 A4 F5", :mf),
-  Chord("Gm7", "G2 D3 B♭3 F4 B♭4 D5", :mp),
-  Chord("B♭m6/F", "F2 D♭3 B♭3 F4 G4 D♭5", :p),
+  read_chord("F: F2 C3 A3 F4 - C5 p"),
+  read_chord("Fmaj7: F2 C3 A3 E4 - C5 p"),
+  read_chord("F6: F2 D3 A3 F4 - C5 p"),
+  read_chord("Gm9: G2 D3 B♭3 F4 A4 D5 mp"),
+  read_chord("Am7: A2 E3 C4 E4 G4 E5 mp"),
+  read_chord("B♭maj9: B♭2 F3 C4 D4 A4 F5 mf"),
+  read_chord("Gm7: G2 D3 B♭3 F4 B♭4 D5 mp"),
+  read_chord("B♭m6/F: F2 D♭3 B♭3 F4 G4 D♭5 p"),
 ]
 
 const aurora_chords: List<Chord> = [
-  Chord("A♭maj7", "A♭2 E♭3 C4 E♭4 G4 C5 -", :p),
-  Chord("A♭maj7♯11", "A♭2 E♭3 C4 E♭4 G4 D5 -", :mp),
-  Chord("Fm9", "F2 C3 A♭3 E♭4 G4 C5 F5", :mp),
-  Chord("D♭maj7/F", "F2 D♭3 A♭3 F4 A♭4 C5 F5", :mp),
-  Chord("G♭maj9", "G♭2 D♭3 B♭3 F4 A♭4 D♭5 F5", :mf),
-  Chord("E♭add9/G", "G2 E♭3 B♭3 F4 B♭4 E♭5 G5", :mf),
-  Chord("Cadd9/G", "G2 E3 C4 E4 G4 D5 G5", :mp),
-  Chord("Cm9/G", "G2 E♭3 C4 E♭4 B♭4 D5 -", :p),
+  read_chord("A♭maj7: A♭2 E♭3 C4 E♭4 G4 C5 - p"),
+  read_chord("A♭maj7♯11: A♭2 E♭3 C4 E♭4 G4 D5 - mp"),
+  read_chord("Fm9: F2 C3 A♭3 E♭4 G4 C5 F5 mp"),
+  read_chord("D♭maj7/F: F2 D♭3 A♭3 F4 A♭4 C5 F5 mp"),
+  read_chord("G♭maj9: G♭2 D♭3 B♭3 F4 A♭4 D♭5 F5 mf"),
+  read_chord("E♭add9/G: G2 E♭3 B♭3 F4 B♭4 E♭5 G5 mf"),
+  read_chord("Cadd9/G: G2 E3 C4 E4 G4 D5 G5 mp"),
+  read_chord("Cm9/G: G2 E♭3 C4 E♭4 B♭4 D5 - p"),
 ]
 
 const vault_chords: List<Chord> = [
-  Chord("Gm9", "G2 D3 - B♭3 D4 F4 A4 D5", :mp),
-  Chord("Gm11", "G2 D3 G3 B♭3 C4 F4 A4 D5", :mp),
-  Chord("Fmaj9/A", "A2 C3 F3 A3 C4 G4 A4 E5", :mf),
-  Chord("B♭maj9", "B♭2 F3 - B♭3 D4 A4 C5 F5", :mf),
-  Chord("E♭maj9/B♭", "B♭2 E♭3 G3 B♭3 F4 B♭4 D5 G5", :f),
-  Chord("A♭maj9♯11", "A♭2 E♭3 G3 C4 E♭4 B♭4 D5 G5", :f),
-  Chord("Dm9/A", "A2 D3 A3 C4 E4 A4 D5 F5", :mf),
-  Chord("D7sus♭9/A", "A2 D3 - C4 E♭4 G4 A4 D5", :mp),
+  read_chord("Gm9: G2 D3 - B♭3 D4 F4 A4 D5 mp"),
+  read_chord("Gm11: G2 D3 G3 B♭3 C4 F4 A4 D5 mp"),
+  read_chord("Fmaj9/A: A2 C3 F3 A3 C4 G4 A4 E5 mf"),
+  read_chord("B♭maj9: B♭2 F3 - B♭3 D4 A4 C5 F5 mf"),
+  read_chord("E♭maj9/B♭: B♭2 E♭3 G3 B♭3 F4 B♭4 D5 G5 f"),
+  read_chord("A♭maj9♯11: A♭2 E♭3 G3 C4 E♭4 B♭4 D5 G5 f"),
+  read_chord("Dm9/A: A2 D3 A3 C4 E4 A4 D5 F5 mf"),
+  read_chord("D7sus♭9/A: A2 D3 - C4 E♭4 G4 A4 D5 mp"),
 ]
 
 pub fn Piece.chords(self) -> [Chord] {
