@@ -45,6 +45,8 @@ spec fn keeps_to_time(before: Choir, after: Choir, member: Member) -> Bool {
 }
 
 pub fn Choir.new(piece: Piece) -> Choir {
+  claim result.is_whole() and result.piece == piece and result.tick == 0
+
   notes = piece.first_notes()
   Choir { piece, singers: Member.all.map(member => Singer(member, notes[Int(member)])) }
 }
@@ -107,27 +109,30 @@ pub fn Choir.is_whole(self) -> Bool {
   @chord().notes().all(pitch => @voices_on(pitch) > 0)
 }
 
-// Of the next chord's notes in their range, it's the nearest to where their part leads.
+// Of the next chord's notes in their range, it's the nearest to where their part leads, and the
+// lower of two that are equally near.
 spec fn is_next_note(piece: Piece, tick: Size, member: Member, from: Pitch, to: Pitch) -> Bool {
   opaque
 
-  next = piece.chords()[(tick / 200 + 1) % 8]
+  next = piece.chords()[(tick / 200 + 1) % piece.chords().size]
   aim = piece.chord_at(tick).lead(from, next)
   next.parts.has(some(to)) and member.can_reach(to) and every other: Pitch {
     if next.parts.has(some(other)) and member.can_reach(other) {
-      (to - aim).abs() <= (other - aim).abs()
+      (to - aim).abs() < (other - aim).abs()
+        or ((to - aim).abs() == (other - aim).abs() and to <= other)
     }
   }
 }
 
 // At a change, a singer follows their part. If it rests or leaves their range, they take the
-// nearest note that they can reach.
+// nearest note that they can reach, or the lower of two.
 pub fn Choir.next_note(self, member: Member, from: Pitch) -> Pitch {
   claim is_next_note(@piece, @tick, member, from, result)
 
   aim = @chord().lead(from, @next_chord())
   reachable = @next_chord().notes().filter(pitch => member.can_reach(pitch))
-  reachable.min_by(pitch => (pitch - aim).abs()) else panic("every chord has a note for everyone")
+  reachable.min_by(pitch => ((pitch - aim).abs(), pitch))
+    else panic("every chord has a note for everyone")
 }
 
 // The notes of the next chord that nobody will have, unless someone crosses first.

@@ -1,12 +1,13 @@
 import ./pitch { note }
+import ./samples { Sample, own }
 
 fn after(take choir: Choir, ticks: Int) -> Choir {
   for _ in 0..ticks { choir.advance() }
   choir
 }
 
-test "a piece begins whole, with everyone on one of its notes" (piece: Piece) {
-  choir = Choir(piece)
+test "a piece begins whole, with everyone on one of its notes" (sample: Sample) {
+  choir = Choir(sample.piece())
   expect choir.is_whole()
   expect choir.singers.all(singer => choir.chord().notes().has(singer.pitch))
 }
@@ -44,7 +45,8 @@ test "a singer whose part climbs out of reach takes the nearest note instead" {
   expect after(choir, 1).singer(:hana).pitch == note("A4")
 }
 
-test "everyone stays on an open note" (piece: Piece, steps: List<(Member, u8, u8)>) {
+test "everyone stays on an open note" (sample: Sample, steps: List<(Member, u8, u8)>) {
+  piece = sample.piece()
   var choir = Choir(piece)
   for (member, choice, ticks) in steps {
     choices = choir.choices(member)
@@ -52,4 +54,10 @@ test "everyone stays on an open note" (piece: Piece, steps: List<(Member, u8, u8
     choir = after(choir, ticks)
     expect choir.singers.all(singer => piece.open_notes(choir.tick).has(singer.pitch))
   }
+}
+
+test "of two equally near notes, a singer whose part rests takes the lower" {
+  choir = after(Choir(own("Tie", "A: C3 - E4 - C5 p\nB: C3 D4 - F#4 C5 p")), 199)
+  expect choir.singer(:greta).pitch == note("E4")
+  expect after(choir, 1).singer(:greta).pitch == note("D4")
 }

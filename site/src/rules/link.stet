@@ -1,12 +1,15 @@
 // Writes a performance as text that fits in a link, such as "begin-evensong-240-50b41-10a-end".
 // That's the piece, its length in ticks, and its cues. A cue is the ticks since the last one, a
-// singer's initial, and the pitch that they cross to, or nothing for a breath.
+// singer's initial, and the pitch that they cross to, or nothing for a breath. A piece of
+// someone's own is "own" and then its whole text, in hex, which no messenger will mangle.
+import codec
 import ./choir { Cue }
 import ./members { Member }
-import ./pieces { Piece }
+import ./pieces { Piece, built_in }
 import ./pitch { Pitch }
 import ./recorded { each_cue_was_recorded, each_tick_was_recorded, is_conducted, recorded }
 import ./recording { Recording, TimedCue }
+import ./score
 import ./ticks { ticks_per_second }
 
 // Reading a link performs it again, so without a limit one could keep the page busy for ever.
@@ -28,7 +31,7 @@ spec fn spelled(pause: Int, cue: Cue) -> [u8] {
 
 spec fn spells(words: [[u8]], piece: Piece, length: Int, cues: [TimedCue]) -> Bool {
   words.size == cues.size + 2
-    and words[0] == piece.name
+    and words[0] == write_piece(piece)
     and words[1] == signed_decimal(length)
     and every index, given in cues {
       words[index + 2] == spelled(given.tick - tick_before(cues, index), given.cue)
@@ -40,7 +43,7 @@ pub fn write(recording: Recording) -> Text { "begin-{write_script(recording)}-en
 fn write_script(recording: Recording) -> Text {
   claim spells(result.parts('-'), recording.choir.piece, recording.length(), recording.cues)
 
-  var text = "{recording.choir.piece.name}-{recording.length()}", last_tick = 0
+  var text = "{write_piece(recording.choir.piece)}-{recording.length()}", last_tick = 0
   for done, given in recording.cues {
     invariant last_tick == tick_before(recording.cues, done)
     invariant spells(
@@ -56,6 +59,12 @@ fn write_script(recording: Recording) -> Text {
   }
 
   text
+}
+
+fn write_piece(piece: Piece) -> Text {
+  claim not result.bytes.has('-')
+
+  if piece is :own(written) { "own{codec.hex(written.text)}" } else { piece.name }
 }
 
 fn write_cue(pause: Size, cue: Cue) -> Text {
@@ -91,7 +100,7 @@ fn parse(text: Str) -> Script? {
   [name, digits, ..] = words else return none
   length = try digits.to_int()
   if not (0 < length <= longest_link_ticks) { return none }
-  piece = try Piece.from_name(name)
+  piece = try read_piece(name)
   var cues = List<TimedCue>(), tick = 0
   for done, word in words[2..] {
     invariant cues.size == done and tick == tick_before(cues, done)
@@ -135,6 +144,16 @@ fn perform(script: Script) -> Recording? {
 
   ticks_left = script.length - recording.length()
   if sing_for(edit recording, ticks_left) { recording } else { none }
+}
+
+fn read_piece(word: Str) -> Piece? {
+  claim every piece: Piece {
+    if word == write_piece(piece) { result == some(piece) }
+  }
+
+  digits = word.strip_prefix("own") else return built_in.first_where(piece => piece.name == word)
+  bytes = try codec.from_hex(digits)
+  Piece.own(Frozen.of(try score.read(try bytes.utf8())))
 }
 
 fn read_cue(word: Str) -> (Int, Cue)? {

@@ -1,3 +1,5 @@
+import ./samples { Sample, amen, own }
+
 test "a link has the cues, and the pauses between them" {
   recording = read("evensong-240-50b41-10a") else panic("it should be read")
   expect recording.cues.map(given => (given.tick, given.cue))
@@ -17,13 +19,16 @@ fn conduct(piece: Piece, steps: [(Member, Bool?, u8)]) -> Recording {
   recording
 }
 
-test "a performance comes back from its link" (piece: Piece, steps: List<(Member, Bool?, u8)>) {
-  recording = conduct(piece, steps)
+test "a performance comes back from its link" (sample: Sample, steps: List<(Member, Bool?, u8)>) {
+  recording = conduct(sample.piece(), steps)
   expect read(write(recording)) == some(recording)
 }
 
-test "a link is refused wherever it's cut short" (piece: Piece, steps: List<(Member, Bool?, u8)>) {
-  text = write(conduct(piece, steps))
+test "a link is refused wherever it's cut short" (
+  sample: Sample,
+  steps: List<(Member, Bool?, u8)>,
+) {
+  text = write(conduct(sample.piece(), steps))
   starts = List.filled_by(text.size, size => "{text[..size]}")
   expect starts.filter(start => read(start) is not none) == []
 }
@@ -56,3 +61,25 @@ test "a link can't give a cue once the chord has fallen apart" {
 }
 
 test "no text makes the reader panic" (text: Text) { _ = read("vault-40-{text}") }
+
+test "a link carries its piece, in nothing but letters, digits and dashes" {
+  recording = conduct(own("Amen - 100% <b> & #2 ♯", amen), [(:greta, none, 50)])
+  expect read(write(recording))?.choir.piece.title() == some("Amen - 100% <b> & #2 ♯")
+  expect write(recording).bytes.all(byte => byte is 'a'..='z' | '0'..='9' | '-')
+}
+
+test "a link whose piece breaks a rule is refused" {
+  (chord, is_good) = each(
+    ("X: C3 G3 E4 - C5 p", true),
+    ("X: E2 F2 F#2 G2 E4 p", false),
+    ("X: C3 E4 - G#5 A5 p", false),
+    ("X: D2 A3 F4 - - p", false),
+    ("X: C4 E4 G4 - - p", false),
+    ("X: C3 E4 Fb4 - - p", false),
+    ("X: C3 E4 p", false),
+    ("", false),
+  )
+  piece = codec.hex("Altered\nC: C3 G3 E4 - C5 p\n{chord}")
+  expect (read("begin-own{piece}-20-end") is not none) == is_good
+  expect read("begin-own{piece}{each("0", "ff", "zz")}-20-end") is none
+}

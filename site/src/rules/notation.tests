@@ -1,4 +1,4 @@
-import ./pieces { Piece }
+import ./pieces { built_in }
 
 fn verdict(line: Str) -> Text {
   chord = read_chord(line) catch fault { return fault.reason }
@@ -38,7 +38,8 @@ test "a chord of rests has no note for anyone" {
   expect verdict("X: - - p").ends_with("June, Kira and Lucia can't reach any note.")
 }
 
-test "each chord of the three pieces reads back as it's written" (piece: Piece) {
+test "each chord of the three pieces reads back as it's written" {
+  piece = built_in[each(0..3)]
   expect write_chords(piece.chords()).lines().map(line => read_chord(line)) == piece.chords()
 }
 

@@ -2,20 +2,30 @@
 import ./chord { Chord }
 import ./notation { read_chord }
 import ./pitch { Pitch, note }
+import ./score { Score }
 import ./singer { Loudness }
 import ./ticks { ticks_per_second }
 
 pub const chord_ticks = 10 * ticks_per_second
-const chords_per_round = 8
-pub const round_ticks = chords_per_round * chord_ticks
+
+// A star takes this long unbroken, however long a piece's round is.
+pub const star_ticks = 80 * ticks_per_second
 
 // A change is announced this long before it comes.
 pub const notice_ticks = 6 * ticks_per_second
 
-pub table Piece | title: Str        | level: Str | blurb: Str {
-  evensong      | "Evensong"        | "Gentle"   | "Five or six notes, warm and close to home."
-  aurora        | "Aurora"          | "Restless" | "Six or seven notes that drift between keys."
-  vault         | "The Great Vault" | "Perilous" | "Up to eight notes, and few voices to spare."
+// Each choir holds the whole of its piece, so nothing that's edited later can change a performance.
+pub type Piece = evensong | aurora | vault | own(Frozen<Score>)
+
+pub const built_in: List<Piece> = [:evensong, :aurora, :vault]
+
+pub fn Piece.title(self) -> Text {
+  match self {
+    :evensong => "Evensong"
+    :aurora => "Aurora"
+    :vault => "The Great Vault"
+    :own(score) => score.title
+  }
 }
 
 const evensong_chords: List<Chord> = [
@@ -56,8 +66,11 @@ pub fn Piece.chords(self) -> [Chord] {
     :evensong => evensong_chords
     :aurora => aurora_chords
     :vault => vault_chords
+    :own(score) => score.chords
   }
 }
+
+pub fn Piece.round_ticks(self) -> Int { @chords().size * chord_ticks }
 
 // The note that each member begins on, from Abe to Lucia.
 pub fn Piece.first_notes(self) -> List<Pitch> {
@@ -65,20 +78,21 @@ pub fn Piece.first_notes(self) -> List<Pitch> {
     :evensong => "F2 C3 C3 C3 A3 A3 A3 F4 F4 F4 C5 C5"
     :aurora => "A♭2 A♭2 E♭3 E♭3 C4 C4 E♭4 E♭4 G4 G4 G4 C5"
     :vault => "G2 G2 D3 D3 B♭3 B♭3 D4 D4 F4 A4 A4 D5"
+    :own(score) => return score.chords[0].seating()
   }
 
   names.split(' ').list().map(name => note(name))
 }
 
 pub fn Piece.chord_at(self, tick: Size) -> read Chord {
-  @chords()[tick / chord_ticks % chords_per_round]
+  @chords()[tick / chord_ticks % @chords().size]
 }
 
 pub fn Piece.chord_after(self, tick: Size) -> read Chord { @chord_at(tick + chord_ticks) }
 
 // Each round is a step louder than the last.
 pub fn Piece.loudness_at(self, tick: Size) -> Loudness {
-  Loudness.all.get(Int(@chord_at(tick).loudness) + tick / round_ticks) else :ff
+  Loudness.all.get(Int(@chord_at(tick).loudness) + tick / @round_ticks()) else :ff
 }
 
 pub fn ticks_until_change(tick: Size) -> Int { chord_ticks - tick % chord_ticks }
@@ -88,7 +102,8 @@ pub fn is_change_near(tick: Size) -> Bool { ticks_until_change(tick) <= notice_t
 // A note is open while it's in the chord, and for the last six seconds before it enters.
 pub spec fn Piece.is_open(self, pitch: Pitch, tick: Size) -> Bool {
   @chord_at(tick).parts.has(some(pitch))
-    or (tick % 200 >= 80 and @chord_at(tick).lets_in(pitch, @chords()[(tick / 200 + 1) % 8]))
+    or (tick % 200 >= 80
+      and @chord_at(tick).lets_in(pitch, @chords()[(tick / 200 + 1) % @chords().size]))
 }
 
 // The notes that may be sung. A note that's about to enter opens early, since otherwise there would
@@ -98,5 +113,7 @@ pub fn Piece.open_notes(self, tick: Size) -> List<Pitch> {
 
   chord = @chord_at(tick)
   if not is_change_near(tick) { return chord.notes() }
-  chord.notes() + chord.entering(@chord_after(tick))
+
+  // A part may enter on a note that another has now.
+  chord.notes() + chord.entering(@chord_after(tick)).filter(pitch => not chord.notes().has(pitch))
 }

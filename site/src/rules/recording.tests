@@ -1,5 +1,7 @@
+import ./holes { Cause }
 import ./members { Member }
 import ./pitch { note }
+import ./samples { Sample, amen, cadence, own }
 
 fn Recording.run_to(edit self, tick: Int) {
   while @length() < tick { @advance() }
@@ -74,8 +76,11 @@ fn is_fair(recording: Recording, hole: Hole) -> Bool {
 }
 
 // Most of the cues come at a change, or within a breath of one.
-test "every hole's cause is what really happened" (piece: Piece, steps: List<(Member, Bool?, u8)>) {
-  var recording = Recording(piece)
+test "every hole's cause is what really happened" (
+  sample: Sample,
+  steps: List<(Member, Bool?, u8)>,
+) {
+  var recording = Recording(sample.piece())
   for (member, direction, moment) in steps.sorted_by(step => step.2 % 48) {
     recording.run_to(Int(moment % 48 / 6) * 200 + [0, 1, 100, 160, 190, 199][moment % 6])
     crossing = if direction is some(is_up) { recording.choir.step(member, is_up) } else { none }
@@ -104,10 +109,10 @@ test "with no conductor, every piece falls apart in its first round" {
 type Pause = Int where 0 <= it <= 110
 
 test "a replay is the performance over again, at every tick" (
-  piece: Piece,
+  sample: Sample,
   steps: List<(Member, u8?, Pause)>,
 ) {
-  var recording = Recording(piece), heard = List<Choir>()
+  var recording = Recording(sample.piece()), heard = List<Choir>()
   for (member, choice, pause) in steps + [(Member.abe, none, 110), (Member.june, some(0), 110)] {
     notes = recording.choir.choices(member)
     _ = recording.give(
@@ -124,4 +129,30 @@ test "a replay is the performance over again, at every tick" (
   }
 
   for tick, choir in heard { expect recording.choir_at(tick) == choir }
+}
+
+fn Recording.run_out(edit self) {
+  while not @has_fallen_apart() { @advance() }
+}
+
+test "Amen, left untouched, falls apart at 2:32" {
+  var recording = Recording(own("Amen", amen))
+  recording.run_out()
+  expect recording.holes[..2].map(hole => (hole.pitch, hole.from / 20, hole.cause))
+    == [(note("G4"), 79, Cause.gasp(:greta)), (note("F#4"), 80, Cause.gasp(:greta))]
+  expect (recording.length() / 20, recording.percent_whole()) == (152, 93)
+  expect (recording.holes.size, recording.gasps, recording.longest_unbroken / 20) == (10, 119, 79)
+}
+
+test "a note that enters is a hole unless someone is sent to it" {
+  var untouched = Recording(own("Cadence", cadence))
+  var conducted = copy untouched
+  untouched.run_out()
+  expect untouched.holes == [Hole { pitch: note("Bb4"), from: 200, to: 400, cause: :change }]
+  conducted.run_to(100)
+  expect conducted.give(:cross(:kira, note("Bb4")))
+  conducted.run_to(420)
+  expect conducted.holes == []
+  expect conducted.choir.singers.map(singer => conducted.choir.spell(singer.pitch)).join(" ")
+    == "F2 F2 A3 A3 A3 A3 F4 F4 F4 C5 C5 C5"
 }

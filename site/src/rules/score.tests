@@ -1,6 +1,5 @@
-import ./pieces { Piece }
-
-const amen = "D: D3 A3 F#4 D5 p\nG/D: D3 B3 G4 D5 mp"
+import ./pieces { built_in }
+import ./samples { amen }
 
 fn write(title: Str, chords: Str) -> Score {
   from_draft(Draft(title, chords)) else panic("it should be accepted")
@@ -46,8 +45,9 @@ test "the line with an unusual number of parts is the one at fault, and in a tie
   expect faults("Amen", "D: D3 F#4 p\nG: D3 - G4 p") == ["2: “G” has 3 parts, but line 1 has 2."]
 }
 
-test "a copy of each of the three pieces is accepted" (piece: Piece) {
-  expect write(piece.title, write_chords(piece.chords())).chords == piece.chords()
+test "a copy of each of the three pieces is accepted" {
+  piece = built_in[each(0..3)]
+  expect write(piece.title(), write_chords(piece.chords())).chords == piece.chords()
 }
 
 test "only a title, a name or a spelling can change, and leave a piece sounding the same" {

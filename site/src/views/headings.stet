@@ -1,5 +1,5 @@
 // Chooses the timeline's headings, so that each has room to be read in full.
-import ../rules/pieces { Piece, chord_ticks, round_ticks }
+import ../rules/pieces { Piece, chord_ticks }
 import ../rules/ticks { clock_text }
 
 pub data Heading { text: Text, ticks: Int }
@@ -7,6 +7,7 @@ pub data Heading { text: Text, ticks: Int }
 // Names each chord, or in a long performance, each round. If there's no room for that, a heading
 // spans several. The last may be too short for its text, and is then left out. `width` is in ems.
 pub fn choose_headings(piece: Piece, length: Int, width: F64) -> List<Heading> {
+  round_ticks = piece.round_ticks()
   unit = if length > 2 * round_ticks { round_ticks } else { chord_ticks }
   ems_per_tick = width / F64(length)
   for units in 1..=length.ceil_div(unit) {
@@ -27,6 +28,7 @@ pub fn choose_headings(piece: Piece, length: Int, width: F64) -> List<Heading> {
 // One chord's name would be wrong over several, so they get the time at which they begin.
 fn title(piece: Piece, from: Size, span: Int) -> Text {
   if span == chord_ticks { return piece.chord_at(from).name }
+  round_ticks = piece.round_ticks()
   if span % round_ticks == 0 { "Round {from / round_ticks + 1}" } else { clock_text(from) }
 }
 

@@ -28,7 +28,7 @@ pub view Help(on.close) {
     <p>
       <strong>"You have ten seconds of grace "</strong>
       "to spend on holes. When that's gone, or you press Finish, you can hear it all again. "
-      "Eighty unbroken seconds, which is a whole round, earn a star."
+      "Eighty unbroken seconds earn a star."
     </p>
     <p class="muted">
       "A singer's initial, " <KeyCaps keys="a"/> " to " <KeyCaps keys="l"/>

@@ -1,7 +1,7 @@
 // What the conductor has in view above the stage: the chords to come, and how the performance is
 // going.
 import ../rules/choir { Choir }
-import ../rules/pieces { chord_ticks, round_ticks }
+import ../rules/pieces { chord_ticks }
 import ../rules/recording { Recording, grace_ticks }
 import ../rules/ticks { clock_text, seconds_text }
 
@@ -12,7 +12,7 @@ pub view Podium(performance: Recording) {
     <Progression choir={performance.choir}/>
     <dl class="figures">
       <div>
-        <dt>"Round {performance.length() / round_ticks + 1}"</dt>
+        <dt>"Round {performance.length() / performance.choir.piece.round_ticks() + 1}"</dt>
         <dd id="loudness"><i>{performance.choir.loudness().word}</i></dd>
       </div>
       <div>
@@ -27,7 +27,7 @@ pub view Podium(performance: Recording) {
 
 view Progression(choir: Choir) {
   chords = choir.piece.chords()
-  now = choir.tick % round_ticks / chord_ticks
+  now = choir.tick / chord_ticks % chords.size
 
   <ol aria-label="Chords">
     for index, chord in chords key index {

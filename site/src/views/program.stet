@@ -3,7 +3,7 @@ import icons { Icon }
 import widgets/toasts
 import ../bests
 import ../latest
-import ../rules/pieces { Piece, round_ticks }
+import ../rules/pieces { Piece, built_in, star_ticks }
 import ../rules/ticks { clock_text }
 import ../session
 
@@ -33,13 +33,23 @@ pub view Program() {
       </div>
     </div>
     <div class="pieces" role="group" aria-label="Piece">
-      for piece in Piece.all { <PieceCard piece={piece}/> }
+      for piece in built_in key piece.name { <PieceCard piece={piece}/> }
     </div>
   </div>
 }
 
+fn billing(piece: Piece) -> (Text, Text) {
+  match piece {
+    :evensong => ("Gentle", "Five or six notes, warm and close to home.")
+    :aurora => ("Restless", "Six or seven notes that drift between keys.")
+    :vault => ("Perilous", "Up to eight notes, and few voices to spare.")
+    :own(score) => ("Yours", "{score.chords.size} chords in {score.chords[0].parts.size} parts.")
+  }
+}
+
 view PieceCard(piece: Piece) {
   best = bests.longest(piece)
+  (level, blurb) = billing(piece)
 
   <button
     id="piece-{piece.name}"
@@ -47,12 +57,12 @@ view PieceCard(piece: Piece) {
     aria-pressed={piece == session.on_stage.piece}
     on.click={session.choose(piece)}
   >
-    <strong>{piece.title}</strong>
-    <span class="blurb">{piece.blurb}</span>
+    <strong>{piece.title()}</strong>
+    <span class="blurb">{blurb}</span>
     <small>
-      {piece.level}
+      {level}
       if best > 0 { " · best {clock_text(best)}" }
-      if best >= round_ticks { " ★" }
+      if best >= star_ticks { " ★" }
     </small>
   </button>
 }

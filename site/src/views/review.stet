@@ -1,6 +1,6 @@
 // The end of a performance: how it went, and the whole of it to hear again.
 import icons { Icon }
-import ../rules/pieces { round_ticks }
+import ../rules/pieces { star_ticks }
 import ../rules/recording { Recording }
 import ../rules/ticks { clock_text }
 import ../session
@@ -37,7 +37,7 @@ fn headline(performance: Recording) -> Text {
     return "Held, with {performance.holes.size.with_noun("hole", "holes")}"
   }
 
-  if performance.length() < round_ticks { return "Whole, as far as it went" }
+  if performance.length() < star_ticks { return "Whole, as far as it went" }
   if performance.gasps == 0 { "Unbroken, without a gasp" } else { "Unbroken" }
 }
 
@@ -45,7 +45,7 @@ view Verdict(performance: Recording) {
   <div class="verdict">
     <hgroup role="status">
       <h2>{headline(performance)}</h2>
-      <p>"{performance.choir.piece.title}, {clock_text(performance.length())}"</p>
+      <p>"{performance.choir.piece.title()}, {clock_text(performance.length())}"</p>
     </hgroup>
     <dl class="figures">
       <div>

@@ -35,7 +35,9 @@ pub view Strings(choir: Choir) {
         <path d={wave}/>
       </svg>
       if next is some(coming) and @unclaimed.has(coming) {
-        <span class="coming unclaimed">{choir.next_chord().spell(coming)}<small>" needs a voice"</small></span>
+        <span class="coming unclaimed">
+          {choir.next_chord().spell(coming)}<small>" needs a voice"</small>
+        </span>
       } else if next != now {
         <span class="coming">{describe_change(now, next, choir.next_chord())}</span>
       }

@@ -1,0 +1,44 @@
+// Pieces for tests to sing.
+import random
+import ./chord { Chord }
+import ./notation { read_chord, write_chords }
+import ./pieces { Piece }
+import ./score
+
+pub const amen = "D: D3 A3 F#4 D5 p\nG/D: D3 B3 G4 D5 mp"
+pub const cadence = "C: C3 G3 E4 - C5 p\nC7: C3 G3 E4 Bb4 C5 p\nF: F2 A3 F4 - C5 p"
+
+pub fn own(title: Str, chords: Str) -> Piece {
+  :own(Frozen.of(score.read("{title}\n{chords}") else panic("it should be accepted")))
+}
+
+// A test can't generate a Score, so it takes one of these.
+pub type Sample = evensong | aurora | vault | composed(seed: u16)
+
+pub fn Sample.piece(self) -> Piece {
+  match self {
+    :evensong => :evensong
+    :aurora => :aurora
+    :vault => :vault
+    :composed(seed) => compose(seed)
+  }
+}
+
+const letters: List<Text> = ["C", "C#", "D", "Eb", "E", "F", "F#", "G", "Ab", "A", "Bb", "B"]
+
+// Any number of chords and parts, with leaps, clusters and rests.
+fn compose(seed: u16) -> Piece {
+  var dice = random.new(seed), chords = List<Chord>()
+  (length, parts) = (2 + dice.below(15), 2 + dice.below(9))
+  while chords.size < length {
+    pitches = List.filled_by(parts, _ => 40 + dice.below(42)).sorted()
+    words = pitches.map(pitch => {
+      if dice.below(4) == 0 { "-" } else { "{letters[pitch % 12]}{pitch / 12 - 1}" }
+    })
+
+    loudness = ["p", "mp", "mf", "f", "ff"][dice.below(5)]
+    chords.push(read_chord("X{chords.size}: {words.join(" ")} {loudness}") catch _ { continue })
+  }
+
+  own("Study {seed}", write_chords(chords))
+}
