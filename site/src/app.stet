@@ -1,9 +1,11 @@
 // The Unbroken Chord: conduct a choir through one endless chord.
 import icons { Icon }
+import widgets/dialog
 import widgets/toasts
 import ./audio/speakers { BrowserSpeakers, Speakers }
 import ./keys
 import ./knocks
+import ./my_pieces
 import ./session
 import ./views/concert { Concert }
 import ./views/help { Help }
@@ -12,6 +14,9 @@ import ./views/program { Program }
 import ./views/review { Review }
 
 with Speakers = BrowserSpeakers {}
+
+// A piece is deleted only after a yes.
+claim before my_pieces.remove(_) { dialog.confirm returned true }
 
 // Nothing goes round the claims in session.stet on what's heard.
 claim never uses Speakers.play except [session.sing]
@@ -44,6 +49,7 @@ view Page() {
       }
       <Concert/>
     }
+    <dialog.ConfirmDialog/>
     <toasts.ToastList/>
   </main>
 }

@@ -1,7 +1,10 @@
+import json
 import test_tabs { BrowserTab, css, open_tab }
 import ./audio/speakers { Speakers }
 import ./audio/synth { Hearing }
 import ./rules/members { Member }
+import ./rules/score
+import ./rules/shelf { Shelf }
 
 // Opens the page, with few frames so that waiting is quick, and begins Evensong.
 pub fn conduct() -> BrowserTab {
@@ -9,6 +12,25 @@ pub fn conduct() -> BrowserTab {
   tab.set_frame_rate(5)
   tab.click("Begin")
   tab
+}
+
+// Opens the page with these titles and chords saved, and the first of them chosen.
+pub fn open_with(pieces: [(Str, Str)]) -> BrowserTab {
+  var shelf = Shelf()
+  for (title, chords) in pieces {
+    _ = shelf.add(score.read("{title}\n{chords}") else panic("it should be accepted"))
+  }
+
+  tab = open_tab("/")
+  tab.set_frame_rate(5)
+  tab.store(:local, "pieces", json.encode(shelf))
+  tab.click(css("#saved-1"))
+  tab
+}
+
+// The notes of the singers, from Abe to Lucia.
+pub fn seats(tab: BrowserTab) -> Text {
+  Member.all.map(member => "{tab.name_of(singer(member)).split_text(", ").list()[1]}").join(" ")
 }
 
 pub data FakeSpeakers {}

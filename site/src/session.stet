@@ -5,6 +5,7 @@ import ./bests
 import ./knocks
 import ./latest
 import ./metronome { Metronome }
+import ./my_pieces
 import ./rules/choir { Cue }
 import ./rules/coach { advise, ticks_between_cues }
 import ./rules/holes { Hole }
@@ -20,6 +21,9 @@ pub var conductor = Conductor.player
 pub var is_new_best = false
 pub var performance = Recording(:evensong)
 
+// Which of the player's saved pieces is being performed, if it's one of them.
+pub var saved_id: Int? = none
+
 // The tick that the replay has reached.
 pub var playhead: Size = 0
 
@@ -33,8 +37,9 @@ pub live on_stage = if @is_over { @performance.choir_at(@playhead) } else { @per
 live singing = if @is_sounding { Hearing(@on_stage) } else { Hearing {} }
 live hearing = Hearing { ..@singing, knocks: knocks.count }
 
-pub fn choose(piece: Piece) {
+pub fn choose(piece: Piece, id: Int?) {
   @phase = :choosing
+  @saved_id = id
   @performance = Recording(piece)
   @playhead = 0
   @is_new_best = false
@@ -42,7 +47,7 @@ pub fn choose(piece: Piece) {
 
 pub fn begin(who: Conductor) {
   Speakers.wake()
-  choose(@performance.choir.piece)
+  choose(@performance.choir.piece, @saved_id)
   @conductor = who
   @phase = :conducting
 }
@@ -87,16 +92,29 @@ pub fn finish() {
 // This is done whenever the conducting stops, since a pause may turn out to be the end.
 fn save() {
   if @conductor != :player or @performance.length() == 0 { return }
-  if bests.offer(@performance.choir.piece, @performance.longest_unbroken) { @is_new_best = true }
+  if offer_best(@performance.choir.piece, @performance.longest_unbroken) { @is_new_best = true }
   latest.keep(@performance)
+}
+
+// A piece that isn't saved has no card to keep a best on.
+fn offer_best(piece: Piece, ticks: Int) -> Bool {
+  :own(score) = piece else return bests.offer(piece, ticks)
+  @saved_id is some(id) and my_pieces.offer(id, score.value, ticks)
 }
 
 pub fn review(take recording: Recording, who: Conductor) {
   pause()
-  choose(recording.choir.piece)
+  choose(recording.choir.piece, find_saved(recording.choir.piece))
   @performance = recording
   @conductor = who
   @phase = :reviewing
+}
+
+// If the player has saved a piece twice, this prefers the one that they chose.
+fn find_saved(piece: Piece) -> Int? {
+  :own(score) = piece else return none
+  copies = my_pieces.all.filter(saved => saved.score.is_identical(score.value))
+  if copies.any(saved => some(saved.id) == @saved_id) { @saved_id } else { copies.first()?.id }
 }
 
 fn let_coach_conduct() {
@@ -181,6 +199,16 @@ task sing {
   }
 
   Speakers.play(@hearing)
+}
+
+// The first screen always has the piece of one of its cards, whatever any tab edits or deletes.
+task follow_saved_piece {
+  run while @phase == :choosing
+  restart on my_pieces.all
+
+  if @performance.choir.piece is not :own(_) { return }
+  saved = my_pieces.get(@saved_id)
+  choose(saved?.piece() else :evensong, saved?.id)
 }
 
 task pause_when_hidden {

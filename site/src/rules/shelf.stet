@@ -1,5 +1,6 @@
 // The pieces that someone has saved, each with its best.
 import json { Json }
+import ./pieces { Piece }
 import ./score { Score }
 
 pub const most_pieces = 12
@@ -15,6 +16,8 @@ pub type Shelf { entries: Map<Int, Entry> = Map(), next_id: Int = 1 }
 pub Shelf is Json
 
 pub data SavedPiece { key id: Int, score: Score, best: Size }
+
+pub fn SavedPiece.piece(self) -> Piece { :own(Frozen.of(@score)) }
 
 pub fn Shelf.new() -> Shelf { Shelf {} }
 

@@ -1,9 +1,12 @@
 // The first screen, which says what the page is and offers the pieces.
 import icons { Icon }
+import widgets/dialog
 import widgets/toasts
 import ../bests
 import ../latest
+import ../my_pieces
 import ../rules/pieces { Piece, built_in, star_ticks }
+import ../rules/shelf { SavedPiece }
 import ../rules/ticks { clock_text }
 import ../session
 
@@ -32,8 +35,9 @@ pub view Program() {
         }
       </div>
     </div>
-    <div class="pieces" role="group" aria-label="Piece">
-      for piece in built_in key piece.name { <PieceCard piece={piece}/> }
+    <div class="pieces" role="group" aria-label="Piece" tabindex="-1">
+      for piece in built_in key piece.name { <PieceCard piece={piece} best={bests.longest(piece)}/> }
+      for saved in my_pieces.all { <SavedCard saved={saved}/> }
     </div>
   </div>
 }
@@ -47,15 +51,39 @@ fn billing(piece: Piece) -> (Text, Text) {
   }
 }
 
-view PieceCard(piece: Piece) {
-  best = bests.longest(piece)
+action ask_to_delete(saved: SavedPiece) {
+  skip if running
+
+  question = "Delete “{saved.score.title}”?"
+  detail = "Its best goes with it. Links to its performances will still play."
+  if await dialog.confirm(question, detail: detail, accept: "Delete", is_destructive: true) {
+    my_pieces.remove(saved.id)
+  }
+}
+
+view SavedCard(saved: SavedPiece) {
+  <div class="saved">
+    <PieceCard piece={saved.piece()} saved_id={saved.id} best={saved.best}/>
+    <div class="tools">
+      <button
+        class="ghost icon small"
+        aria-label="Delete {saved.score.title}"
+        on.click={ask_to_delete(saved)}
+      >
+        <Icon name={icons.trash_2}/>
+      </button>
+    </div>
+  </div>
+}
+
+view PieceCard(piece: Piece, saved_id: Int? = none, best: Int) {
   (level, blurb) = billing(piece)
 
   <button
-    id="piece-{piece.name}"
+    id={if saved_id is some(id) { "saved-{id}" } else { "piece-{piece.name}" }}
     class="plain piece"
-    aria-pressed={piece == session.on_stage.piece}
-    on.click={session.choose(piece)}
+    aria-pressed={piece == session.on_stage.piece and saved_id == session.saved_id}
+    on.click={session.choose(piece, saved_id)}
   >
     <strong>{piece.title()}</strong>
     <span class="blurb">{blurb}</span>
