@@ -8,6 +8,7 @@ import ./knocks
 import ./my_pieces
 import ./session
 import ./views/concert { Concert }
+import ./views/editor { Editor }
 import ./views/help { Help }
 import ./views/podium { Podium }
 import ./views/program { Program }
@@ -41,6 +42,8 @@ view Page() {
     }
     if session.is_over {
       <Review/>
+    } else if session.phase == :choosing and editor.is_open {
+      <Editor/>
     } else {
       if session.phase == :choosing {
         <Program/>

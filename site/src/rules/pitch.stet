@@ -35,6 +35,11 @@ pub fn read_note(word: Str) -> Note? {
   }
 }
 
+const letters: List<Text> = ["C", "C♯", "D", "E♭", "E", "F", "F♯", "G", "A♭", "A", "B♭", "B"]
+
+// Names a pitch that has no chord to spell it.
+pub fn usual_name(pitch: Pitch) -> Text { "{letters[pitch % 12]}{pitch / 12 - 1}" }
+
 // Reads a name that's written in the source.
 pub fn note(name: Str) -> Pitch { read_note(name)?.pitch else panic("no note has that name") }
 
@@ -42,6 +47,7 @@ pub fn note(name: Str) -> Pitch { read_note(name)?.pitch else panic("no note has
 pub fn hertz(pitch: F64) -> F64 { 440.0 * ((pitch - 69.0) / 12.0).exp2() }
 
 expect note("C4") == 60 and note("B♭2") == 46 and note("A4") == 69
+expect usual_name(60) == "C4" and usual_name(46) == "B♭2"
 expect read_note("B#3") == some(Note { pitch: 60, name: "B♯3" })
 expect read_note("Cb4") == some(Note { pitch: 59, name: "C♭4" })
 expect read_note(each("", "C", "4", "H3", "c4", "C##4", "C#b4", "C44", "C-1", "C♯", "♯4")) is none

@@ -3,6 +3,7 @@ import random
 import ./chord { Chord }
 import ./notation { read_chord, write_chords }
 import ./pieces { Piece }
+import ./pitch { usual_name }
 import ./score
 
 pub const amen = "D: D3 A3 F#4 D5 p\nG/D: D3 B3 G4 D5 mp"
@@ -24,8 +25,6 @@ pub fn Sample.piece(self) -> Piece {
   }
 }
 
-const letters: List<Text> = ["C", "C#", "D", "Eb", "E", "F", "F#", "G", "Ab", "A", "Bb", "B"]
-
 // Any number of chords and parts, with leaps, clusters and rests.
 fn compose(seed: u16) -> Piece {
   var dice = random.new(seed), chords = List<Chord>()
@@ -33,7 +32,7 @@ fn compose(seed: u16) -> Piece {
   while chords.size < length {
     pitches = List.filled_by(parts, _ => 40 + dice.below(42)).sorted()
     words = pitches.map(pitch => {
-      if dice.below(4) == 0 { "-" } else { "{letters[pitch % 12]}{pitch / 12 - 1}" }
+      if dice.below(4) == 0 { "-" } else { usual_name(pitch) }
     })
 
     loudness = ["p", "mp", "mf", "f", "ff"][dice.below(5)]

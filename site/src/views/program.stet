@@ -9,6 +9,7 @@ import ../rules/pieces { Piece, built_in, star_ticks }
 import ../rules/shelf { SavedPiece }
 import ../rules/ticks { clock_text }
 import ../session
+import ./editor
 
 fn hear_latest() {
   if latest.recall() is some(recording) {
@@ -33,6 +34,7 @@ pub view Program() {
         if latest.is_kept {
           <button class="ghost" on.click={hear_latest()}>"Hear your last"</button>
         }
+        <button class="ghost" on.click={editor.start_from(session.on_stage.piece)}>"Write your own"</button>
       </div>
     </div>
     <div class="pieces" role="group" aria-label="Piece" tabindex="-1">
@@ -65,6 +67,13 @@ view SavedCard(saved: SavedPiece) {
   <div class="saved">
     <PieceCard piece={saved.piece()} saved_id={saved.id} best={saved.best}/>
     <div class="tools">
+      <button
+        class="ghost icon small"
+        aria-label="Edit {saved.score.title}"
+        on.click={editor.revise(saved)}
+      >
+        <Icon name={icons.pencil}/>
+      </button>
       <button
         class="ghost icon small"
         aria-label="Delete {saved.score.title}"
