@@ -3,7 +3,9 @@
 import assert from "node:assert/strict"
 import { test } from "node:test"
 import { openTab } from "./support/chromium.mjs"
-import { countKnocks, hear, hiss, level, strength, tapSpeakers } from "./support/listening.mjs"
+import {
+  countKnocks, hear, hiss, level, secondsAtFullVoice, strength, tapSpeakers,
+} from "./support/listening.mjs"
 
 // Evensong's first chord. Abe is alone on its F2, which stays for half a minute.
 const [F2, C3, A3, F4, C5] = [41, 48, 57, 65, 72]
@@ -58,4 +60,14 @@ test("the choir waits if the browser takes the sound away, and goes on with it",
   await tab.click("Carry on")
   await tab.run(() => { tape = [[], []] })
   await hear(tab, "the choir again", sings(F2))
+})
+
+test("Listen sings its chord for two seconds, even as the page's first sound", async t => {
+  const tab = await openTab(t, { prepare: [tapSpeakers] })
+  await tab.click("Write your own")
+  await tab.click("Listen to F, line 1")
+  const begun = await hear(tab, "the chord", sings(F2, C3, A3, F4, C5))
+  const heard = begun.all.concat((await hear(tab, "silence", isSilent)).all)
+  assert.equal(countKnocks(heard), 0)
+  assert(secondsAtFullVoice(heard) > 1.7, `it lasted ${secondsAtFullVoice(heard)} s`)
 })

@@ -7,6 +7,7 @@ import ./latest
 import ./metronome { Metronome }
 import ./my_pieces
 import ./rules/choir { Cue }
+import ./rules/chord { Chord }
 import ./rules/coach { advise, ticks_between_cues }
 import ./rules/holes { Hole }
 import ./rules/pieces { Piece }
@@ -24,6 +25,9 @@ pub var performance = Recording(:evensong)
 // Which of the player's saved pieces is being performed, if it's one of them.
 pub var saved_id: Int? = none
 
+// The chord that a fresh choir is singing by itself, for someone who's writing a piece.
+var audition: Chord? = none
+
 // The tick that the replay has reached.
 pub var playhead: Size = 0
 
@@ -34,7 +38,14 @@ pub live is_sounding = @phase is :conducting | :replaying
 
 // The choir that's seen and heard.
 pub live on_stage = if @is_over { @performance.choir_at(@playhead) } else { @performance.choir }
-live singing = if @is_sounding { Hearing(@on_stage) } else { Hearing {} }
+live singing = if @is_sounding {
+  Hearing(@on_stage)
+} else if @phase == :choosing and @audition is some(chord) {
+  Hearing.fresh(chord)
+} else {
+  Hearing {}
+}
+
 live hearing = Hearing { ..@singing, knocks: knocks.count }
 
 pub fn choose(piece: Piece, id: Int?) {
@@ -50,6 +61,18 @@ pub fn begin(who: Conductor) {
   choose(@performance.choir.piece, @saved_id)
   @conductor = who
   @phase = :conducting
+}
+
+pub action try_chord(chord: Chord) {
+  restart if running
+
+  Speakers.wake()
+  @audition = chord
+
+  // The first sound takes a moment to come, which mustn't be taken out of the two seconds.
+  await until not speakers.is_starting
+  await sleep(2s)
+  @audition = none
 }
 
 pub fn give(cue: Cue) {
@@ -188,12 +211,14 @@ task keep_time {
 task sing {
   restart on @hearing
 
-  // The speakers get the choir as it's singing, or as it sang, and every knock that has come due.
+  // The speakers get the choir as it's singing or as it sang, or else the chord that's being tried,
+  // and every knock that has come due.
   claim Speakers.play called
   claim before Speakers.play(played) {
     played.knocks == knocks.count and match @phase {
       :conducting => played.is_of(@performance.choir)
       :replaying => @performance.sung_at(@playhead) is some(choir) and played.is_of(choir)
+      :choosing if @audition is some(chord) => played.is_fresh(chord)
       else => played.sounds.is_empty()
     }
   }

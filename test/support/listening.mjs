@@ -77,6 +77,12 @@ export function level(samples) {
   return Math.sqrt(sum(samples.map(sample => sample ** 2)) / samples.length)
 }
 
+// This leaves out the hall's echo.
+export function secondsAtFullVoice(samples) {
+  const levels = pieces(samples, rate / 10).map(level)
+  return levels.filter(heard => heard > Math.max(...levels) / 3).length / 10
+}
+
 // The power at one frequency, by a Fourier sum under a Hann window.
 function powerAt(samples, hertz) {
   let real = 0, imaginary = 0

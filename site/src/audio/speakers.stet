@@ -36,6 +36,7 @@ pub live is_unavailable = @was_refused or @lacks_synth or @is_overdue
 var is_running = false
 var has_synth = false
 pub live is_audible = @is_running and @has_synth
+pub live is_starting = @audio is not none and not @is_audible and not @is_unavailable
 
 fn set_wanted(hearing: Hearing) {
   for _ in @wanted.knocks..hearing.knocks { @waiting_knocks.push(Clock.monotonic()) }

@@ -1,6 +1,7 @@
 // The sound of the whole choir in its hall.
 import math { tau }
 import ../rules/choir { Choir }
+import ../rules/chord { Chord }
 import ../rules/members { Member }
 import ../rules/singer { Loudness, Sound }
 import ./airflow { Balance }
@@ -40,6 +41,22 @@ pub fn Hearing.new(choir: Choir) -> Hearing {
     loudness: choir.loudness(),
     faltered: Member.all.filter(member => choir.singer(member).warned_ticks >= falter_ticks),
   }
+}
+
+// Everyone sings a note of the chord that they can reach, with no strain, and no note is missing.
+pub spec fn Hearing.is_fresh(self, chord: Chord) -> Bool {
+  @sounds.size == 12
+    and @loudness == chord.loudness
+    and (every pitch in chord.notes() { @sounds.has(:tone(pitch, 0)) })
+    and every seat, sound in @sounds {
+      sound is :tone(pitch, 0) and chord.notes().has(pitch) and Member.all[seat].can_reach(pitch)
+    }
+}
+
+pub fn Hearing.fresh(chord: Chord) -> Hearing {
+  claim result.is_fresh(chord)
+
+  Hearing { sounds: chord.seating().map(pitch => Sound.tone(pitch, 0)), loudness: chord.loudness }
 }
 
 pub type Synth {

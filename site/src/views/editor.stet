@@ -1,4 +1,5 @@
 // The screen on which a piece is written, with what's wrong with it as it's typed.
+import icons { Icon }
 import ../my_pieces
 import ../rules/draft { Draft }
 import ../rules/notation { write_chords }
@@ -68,14 +69,16 @@ pub view Editor() {
   </div>
 }
 
-// The field is as tall as its text and doesn't wrap, so each line stays beside its number.
+// The field is as tall as its text and doesn't wrap, so each line stays beside its number and
+// its button.
 view ChordField() {
   live rows = @chords.split('\n').list().size
+  live bad_lines = Set.of(@draft.lines.filter_map(line => line.fault.map(_ => line.number)))
 
   <div class="chords">
     <label for="chords">"Chords"</label>
     <div class="numbers" aria-hidden="true">
-      for number in 1..=@rows { <div>"{number}"</div> }
+      for number in 1..=@rows { <div class.bad={@bad_lines.has(number)}>"{number}"</div> }
     </div>
     <textarea
       id="chords"
@@ -87,5 +90,19 @@ view ChordField() {
       autocorrect="off"
       value={edit @chords}
     ></textarea>
+    <div class="listens">
+      for line in @draft.lines {
+        chord = line.chord else continue
+        <button
+          type="button"
+          class="ghost small"
+          aria-label="Listen to {chord.name}, line {line.number}"
+          style.top="{2 * (line.number - 1)}rem"
+          on.click={session.try_chord(chord)}
+        >
+          <Icon name={icons.volume_2}/><span class="wide-only">"Listen"</span>
+        </button>
+      }
+    </div>
   </div>
 }

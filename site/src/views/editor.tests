@@ -1,6 +1,8 @@
 import test_tabs { BrowserTab, css, open_tab, wait }
 import ../audio/speakers { Speakers }
-import ../helpers { FakeSpeakers, open_with, seats }
+import ../audio/synth { Hearing }
+import ../helpers { FakeSpeakers, heard, open_with, seats }
+import ../rules/singer { Sound }
 import ../rules/samples { amen }
 
 with test_tabs, Speakers = FakeSpeakers {}
@@ -88,8 +90,39 @@ test "a piece can be written with the keys alone, which don't conduct meanwhile"
   expect tab.is_focused("Title")
   for key in ["end", "space", "shift+a", "p", "tab"] { tab.press(key) }
   expect tab.value("Title") == "My piece Ap" and tab.is_focused("Chords")
-  tab.press("tab")
+  for key in ["tab", "enter"] { tab.press(key) }
+  expect tab.is_focused("Listen to F, line 1") and heard().sounds.size == 12
+  for _ in 0..8 { tab.press("tab") }
   expect tab.is_focused("Save")
   tab.press("enter")
   expect tab.is_focused("Begin") and tab.texts(css(".saved strong")) == ["My piece Ap"]
+}
+
+test "a good chord is sung for two seconds while another is bad, and nothing is recorded" {
+  tab = open_with([("Amen", amen)])
+  tab.store(:local, "latest", `"begin-evensong-40-end"`)
+  before = ["pieces", "bests", "latest"].map(key => tab.stored(:local, key))
+  tab.click("Edit Amen")
+  tab.type("Chords", amen.replace("A3", "H3"))
+  expect tab.count(css(".listens button")) == 1 and tab.texts(css(".numbers .bad")) == ["1"]
+  tab.click("Listen to G/D, line 2")
+  wait(1.95s)
+  sounds = [50, 59, 67, 74].flat_map(pitch => List.filled(3, Sound.tone(pitch, 0)))
+  expect heard() == Hearing { sounds, loudness: :mp } and Speakers.wake.calls.size == 1
+  wait(0.1s)
+  expect heard() == Hearing {}
+  expect ["pieces", "bests", "latest"].map(key => tab.stored(:local, key)) == before
+}
+
+test "a second Listen takes over for two seconds of its own, and a performance takes over at once" {
+  tab = open_with([("Amen", amen)])
+  for button in ["Edit Amen", "Listen to G/D, line 2"] { tab.click(button) }
+  wait(1.5s)
+  tab.click("Listen to D, line 1")
+  wait(1.5s)
+  expect heard().sounds[3] == :tone(57, 0)
+  for button in ["Cancel", css("#piece-evensong"), "Begin"] { tab.click(button) }
+  expect heard().sounds[3] == :tone(48, 0)
+  tab.click("Pause")
+  expect heard() == Hearing {}
 }
