@@ -127,17 +127,17 @@ fn offer_best(piece: Piece, ticks: Int) -> Bool {
 
 pub fn review(take recording: Recording, who: Conductor) {
   pause()
-  choose(recording.choir.piece, find_saved(recording.choir.piece))
+  choose(recording.choir.piece, @saved_id)
   @performance = recording
+  match_to_saved()
   @conductor = who
   @phase = :reviewing
 }
 
-// If the player has saved a piece twice, this prefers the one that they chose.
-fn find_saved(piece: Piece) -> Int? {
-  :own(score) = piece else return none
-  copies = my_pieces.all.filter(saved => saved.score.is_identical(score.value))
-  if copies.any(saved => some(saved.id) == @saved_id) { @saved_id } else { copies.first()?.id }
+// Finds the saved piece that's identical to this one. Of several, it stays with the one that's chosen.
+pub fn match_to_saved() {
+  copies = my_pieces.copies_of(@performance.choir.piece)
+  if not copies.any(id => some(id) == @saved_id) { @saved_id = copies.first() }
 }
 
 fn let_coach_conduct() {

@@ -2,10 +2,15 @@
 import browser
 import router
 import widgets/toasts
+import ./my_pieces
 import ./rules/link
 import ./session
 
 pub live can_share = session.performance.length() <= link.longest_link_ticks
+
+pub live can_keep = session.performance.choir.piece is :own(_)
+  and (session.conductor == :friend or my_pieces.get(session.saved_id) is none)
+
 live fragment = router.fragment()
 
 pub action copy_link() {
@@ -17,6 +22,23 @@ pub action copy_link() {
   } else {
     toasts.show("This browser wouldn't copy the link.", kind: :error)
   }
+}
+
+pub fn keep_piece() {
+  piece = session.performance.choir.piece
+  :own(score) = piece else return
+  twin = my_pieces.copies_of(piece).first()
+
+  // The page holds a piece that the browser wouldn't store, so that one is tried again.
+  if twin is not none and not my_pieces.has_failed {
+    toasts.show("You have this piece already.")
+  } else if my_pieces.save(score.value, replacing: twin) is none {
+    toasts.show(my_pieces.no_room, kind: :error)
+  } else if not my_pieces.has_failed {
+    toasts.show("It's now among your pieces.", kind: :success)
+  }
+
+  session.match_to_saved()
 }
 
 task open_link {

@@ -62,6 +62,9 @@ view Verdict(performance: Recording) {
       <button on.click={session.begin(:player)}>
         if session.conductor == :player { "Conduct again" } else { "Conduct it yourself" }
       </button>
+      if sharing.can_keep {
+        <button class="ghost" on.click={sharing.keep_piece()}>"Keep this piece"</button>
+      }
       if sharing.can_share {
         <button class="ghost" on.click={sharing.copy_link()}>
           <Icon name={icons.link}/>"Copy link"
