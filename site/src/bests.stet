@@ -1,4 +1,5 @@
-// The longest that the player has kept each of the three pieces unbroken, which is saved in the browser.
+// The longest that the player has kept each of the three pieces unbroken, which is saved in the
+// browser.
 import json { Json }
 import storage
 import ./rules/pieces { Piece }

@@ -4,7 +4,8 @@ import ./rules/pieces { Piece }
 import ./rules/score { Score }
 import ./rules/shelf { SavedPiece, Shelf, most_pieces }
 
-pub const no_room = "You have {most_pieces} pieces saved, which is the most. Delete one to make room."
+pub const no_room =
+  "You have {most_pieces} pieces saved, which is the most. Delete one to make room."
 
 live shelf = storage.slot("pieces", Shelf())
 
@@ -20,8 +21,8 @@ pub fn copies_of(piece: Piece) -> List<Int> {
   @all.filter(saved => saved.score.is_identical(score.value)).map(saved => saved.id)
 }
 
-// Gives the piece's id, or none if there's no room. If another tab has deleted the one that it was to
-// replace, it's saved as a new one.
+// Gives the piece's id, or none if there's no room. If another tab has deleted the one that it was
+// to replace, it's saved as a new one.
 pub fn save(piece: Score, replacing: Int? = none) -> Int? {
   @shelf.change(it => {
     if replacing is some(id) and it.replace(id, piece) { replacing } else { it.add(piece) }

@@ -38,6 +38,7 @@ pub live is_sounding = @phase is :conducting | :replaying
 
 // The choir that's seen and heard.
 pub live on_stage = if @is_over { @performance.choir_at(@playhead) } else { @performance.choir }
+
 live singing = if @is_sounding {
   Hearing(@on_stage)
 } else if @phase == :choosing and @audition is some(chord) {
@@ -134,7 +135,8 @@ pub fn review(take recording: Recording, who: Conductor) {
   @phase = :reviewing
 }
 
-// Finds the saved piece that's identical to this one. Of several, it stays with the one that's chosen.
+// Finds the saved piece that's identical to this one. Of several, it stays with the one that's
+// chosen.
 pub fn match_to_saved() {
   copies = my_pieces.copies_of(@performance.choir.piece)
   if not copies.any(id => some(id) == @saved_id) { @saved_id = copies.first() }

@@ -1,10 +1,11 @@
 // Nothing that has to be read or conducted is cut off.
 import test_tabs { BoundingBox, BrowserTab, css, open_tab, wait }
-import ../helpers { conduct, singer }
+import ../helpers { conduct, open_with, singer }
 import ../rules/coach { advise }
 import ../rules/link
 import ../rules/pieces { Piece }
 import ../rules/recording { Recording }
+import ../rules/samples { thirteenth }
 
 with test_tabs
 
@@ -118,5 +119,25 @@ test "the singers can be seen on every screen, at any size" {
     }
 
     tab.click(button)
+  }
+}
+
+// These crowd both ends and the middle, and parts enter beside and on notes that are being sung.
+const clusters = "X: E2 F2 F#2 - B3 C4 - - G5 A5 p\nY: G2 C3 C#3 Bb3 B3 C4 C#4 G5 - G#5 p"
+
+test "the names of strings that are a semitone apart can all be read" {
+  set_time_limit(240s)
+  chords = each(thirteenth.repeat(2), "{clusters}")
+  tab = open_with([("Close", chords)])
+  tab.click("Begin")
+  wait(4.2s)
+  for (width, height) in [(1280, 800), (390, 800), (844, 390), (568, 320), (320, 568)] {
+    tab.resize(width, height)
+    wait(0.6s)
+    stage = tab.bounding_box(css(".stage"))
+    labels = tab.bounding_boxes(css(".note, .coming"))
+    expect tab.count(css(".note")) == 10
+    expect labels.filter(box => not is_inside(box, stage)) == []
+    expect labels.filter(box => labels.count(other => other.overlaps(box)) > 1) == []
   }
 }

@@ -34,11 +34,15 @@ pub view Program() {
         if latest.is_kept {
           <button class="ghost" on.click={hear_latest()}>"Hear your last"</button>
         }
-        <button class="ghost" on.click={editor.start_from(session.on_stage.piece)}>"Write your own"</button>
+        <button class="ghost" on.click={editor.start_from(session.on_stage.piece)}>
+          "Write your own"
+        </button>
       </div>
     </div>
     <div class="pieces" role="group" aria-label="Piece" tabindex="-1">
-      for piece in built_in key piece.name { <PieceCard piece={piece} best={bests.longest(piece)}/> }
+      for piece in built_in key piece.name {
+        <PieceCard piece={piece} best={bests.longest(piece)}/>
+      }
       for saved in my_pieces.all { <SavedCard saved={saved}/> }
     </div>
   </div>

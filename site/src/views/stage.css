@@ -18,6 +18,7 @@
   position: absolute;
   inset: calc(var(--figure) * 0.35 + 6px) 8.2em calc(var(--figure) * 0.88 + 1.1em) 3.6em;
   display: flex;
+  isolation: isolate;
   font-size: clamp(11px, 3cqh, 17px);
 }
 .column { position: relative; flex: 1 }
