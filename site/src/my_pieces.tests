@@ -85,3 +85,12 @@ test "a piece that another tab deletes is sung to its end, and doesn't come back
   tab.click("Pieces")
   expect tab.texts(css(".piece strong")) == ["Evensong", "Aurora", "The Great Vault"]
 }
+
+test "a ring of more than eight shows the present chord, and the seven after it" {
+  set_time_limit(120s)
+  tab = open_with([("Nine", List.filled_by(9, index => "{index + 1}: C3 E4 p").join("\n"))])
+  tab.click("Begin")
+  wait(21s)
+  expect tab.texts(css("ol li")) == ["3", "4", "5", "6", "7", "8", "9", "1"]
+  expect tab.texts(css("li[aria-current]")) == ["3"]
+}

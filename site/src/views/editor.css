@@ -14,10 +14,11 @@ textarea { max-width: none; max-height: none; margin: 0; field-sizing: fixed; ov
 #faults ul { display: grid; gap: 4px; margin: 0; padding: 0 0 0 12px; border-left: 3px solid var(--hole); list-style: none; overflow-wrap: anywhere }
 #faults li { margin: 0 }
 
-@media (width < 800px) {
+@media (width < 1000px) {
   .editor { grid-template-columns: minmax(0, 1fr) }
 }
 
 @media (width < 600px) {
   .chords { grid-template-columns: auto minmax(0, 1fr) 2.5rem }
+  textarea { font-family: var(--font-sans) }
 }

@@ -34,5 +34,14 @@ fn title(piece: Piece, from: Size, span: Int) -> Text {
 
 // This allows for the indent, and is generous, since the font depends on the device.
 fn Heading.fits(self, ems_per_tick: F64) -> Bool {
-  1.4 + 0.5 * F64(@text.char_count()) <= F64(@ticks) * ems_per_tick
+  var ems = 1.4 + 0.5 * F64(@text.char_count())
+
+  // That covers two capitals, as in "Gm7/F". A name of someone's own may have more, or emoji.
+  var broad = 0
+  for char in @text.chars {
+    if char is not (' '..='$' | '\''..='?' | 'a'..='v' | 'x'..='z' | '♭' | '♯') { broad += 1 }
+  }
+
+  ems += 0.9 * F64(max(0, broad - 2))
+  ems <= F64(@ticks) * ems_per_tick
 }

@@ -5,7 +5,7 @@ import ../rules/coach { advise }
 import ../rules/link
 import ../rules/pieces { Piece }
 import ../rules/recording { Recording }
-import ../rules/samples { thirteenth }
+import ../rules/samples { own, thirteenth }
 
 with test_tabs
 
@@ -140,4 +140,50 @@ test "the names of strings that are a semitone apart can all be read" {
     expect labels.filter(box => not is_inside(box, stage)) == []
     expect labels.filter(box => labels.count(other => other.overlaps(box)) > 1) == []
   }
+}
+
+const widest = "WWWWWWWWWWWW: G2 D4 ff\n"
+
+test "in a piece of sixteen long names, the singers, the hint and the present chord are in view" {
+  set_time_limit(240s)
+  (chord, name) = each((thirteenth, "Gm13(no b13)"), (widest, "WWWWWWWWWWWW"))
+  tab = open_with([("Long", chord.repeat(16))])
+  tab.click("Begin")
+  for (width, height) in [(1280, 800), (1100, 800), (390, 800), (844, 390), (320, 568)] {
+    tab.resize(width, height)
+    screen = BoundingBox { x: 0.0, y: 0.0, width: F64(width), height: F64(height) }
+    needs = tab.bounding_boxes(css(".singer, #hint, li[aria-current], .figures"))
+    expect needs.size == 15 and needs.filter(box => not is_inside(box, screen)) == []
+    expect tab.texts(css("li[aria-current]")) == [name]
+    expect not tab.overflows_horizontally(css("html, ol, li[aria-current]"))
+  }
+}
+
+test "the review of a piece with the widest title and names can be read in full" {
+  set_time_limit(240s)
+  piece = own("W".repeat(40), widest.repeat(16))
+  tab = open_tab("/#{coached_link(piece, 600)}")
+  for width in [320, 390, 600, 844, 1280] {
+    tab.resize(width, 800)
+    wait(0.1s)
+    expect tab.texts(css(".headings span")).any(text => not text.is_empty())
+    expect not tab.overflows_horizontally(css("html, .headings span"))
+  }
+}
+
+test "with twelve pieces saved, every card and button can be reached, and the editor fits" {
+  set_time_limit(240s)
+  (width, height) = each((1280, 800), (390, 800), (844, 390))
+  (title, chords) = ("W".repeat(40), thirteenth.repeat(16))
+  tab = open_with(List.filled(12, (title[..], chords[..])))
+  tab.resize(width, height)
+  expect not tab.overflows_horizontally(css("html, .piece"))
+  boxes = tab.bounding_boxes(css(".piece, .welcome button, .stage"))
+  expect boxes.size == 19 and boxes.all(box => boxes.count(other => other.overlaps(box)) == 1)
+  for id in 1..=12 { tab.click(css("#saved-{id}")) }
+  tab.click(css("#saved-12 + .tools button:first-child"))
+  expect not tab.overflows_horizontally(css("html"))
+  for button in ["Listen to Gm13(no b13), line 16", "Save", "Begin"] { tab.click(button) }
+  screen = BoundingBox { x: 0.0, y: 0.0, width: F64(width), height: F64(height) }
+  expect tab.bounding_boxes(css(".singer, .podium")).all(box => is_inside(box, screen))
 }

@@ -18,8 +18,13 @@ li {
 li[aria-current] { flex: 1.8; color: var(--gold); font-size: clamp(1.1rem, 4vw, 1.9rem) }
 .elapsed { position: absolute; bottom: -3px; left: 0; height: 3px; background: var(--gold) }
 
+/* Someone's own names may be of any width. The present one is always whole, and the others give way. */
+.own, .own li:not([aria-current]) { min-width: 0 }
+.own li:not([aria-current]) { overflow: hidden; text-overflow: ellipsis }
+
 @media (width < 1100px) {
   li:not([aria-current]) { display: none }
+  .own li { line-height: 1; white-space: normal; overflow-wrap: anywhere }
 }
 
 @media (height < 480px) {

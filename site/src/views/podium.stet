@@ -5,6 +5,9 @@ import ../rules/pieces { chord_ticks }
 import ../rules/recording { Recording, grace_ticks }
 import ../rules/ticks { clock_text, seconds_text }
 
+// A longer ring shows the present chord, and those that follow it.
+const chords_shown = 8
+
 pub view Podium(performance: Recording) {
   grace_left = grace_ticks - performance.broken_ticks
 
@@ -28,11 +31,13 @@ pub view Podium(performance: Recording) {
 view Progression(choir: Choir) {
   chords = choir.piece.chords()
   now = choir.tick / chord_ticks % chords.size
+  first = if chords.size > chords_shown { now } else { 0 }
 
-  <ol aria-label="Chords">
-    for index, chord in chords key index {
+  <ol aria-label="Chords" class.own={choir.piece is :own(_)}>
+    for place in first..first + min(chords.size, chords_shown) {
+      index = place % chords.size
       <li aria-current={if index == now { some("step") } else { none }}>
-        {chord.name}
+        {chords[index].name}
         if index == now {
           <span
             class="elapsed"

@@ -2,7 +2,7 @@
 hgroup { margin: 0 auto 0 0 }
 h2 { margin: 0; font-size: 1.9rem; font-weight: 400; line-height: 1.1 }
 dt strong { color: var(--gold) }
-hgroup p { margin: 0 }
+hgroup p { margin: 0; overflow-wrap: anywhere }
 
 .transport { column-gap: 14px; font-variant-numeric: tabular-nums }
 .transport button { min-width: 9.5rem }
