@@ -1,4 +1,6 @@
+import ../rules/pieces { Piece }
 import ../rules/pitch { Pitch, hertz }
+import ../rules/samples { own }
 import ../rules/singer { Mood, first_strain }
 import ./listening { hiss, level, power_at, rate, record }
 
@@ -115,8 +117,13 @@ fn Part.sound(self, pitch: Pitch, tick: Int) -> Sound {
 }
 
 // Two seconds in which `member` tires at `tiring_tick`, while the others play their parts.
-fn scene(member: Member, parts: [Part], loudness: Loudness) -> List<Hearing> {
-  singers = Choir(:vault).singers
+fn scene(
+  member: Member,
+  parts: [Part],
+  loudness: Loudness,
+  piece: Piece = :vault,
+) -> List<Hearing> {
+  singers = Choir(piece).singers
   List.filled_by(tiring_tick + 10, tick => {
     var sounds = singers.map(singer => parts[Int(singer.member)].sound(singer.pitch, tick))
     sounds[Int(member)] =
@@ -125,8 +132,14 @@ fn scene(member: Member, parts: [Part], loudness: Loudness) -> List<Hearing> {
   })
 }
 
-fn gain_among(member: Member, parts: [Part], loudness: Loudness, at: F64 = rate) -> F64 {
-  hearings = scene(member, parts, loudness)
+fn gain_among(
+  member: Member,
+  parts: [Part],
+  loudness: Loudness,
+  at: F64 = rate,
+  piece: Piece = :vault,
+) -> F64 {
+  hearings = scene(member, parts, loudness, piece: piece)
   var synth = Synth(at)
   for hearing in hearings[..tiring_tick] { _ = sing_tick(edit synth, hearing) }
   hiss_gain(synth, hearings[tiring_tick..], [Int(member)])
@@ -161,14 +174,39 @@ test "a warning stands out when the other eleven are all spent, all breathing or
 }
 
 // This is the hardest crowd that has been found.
-test "a warning stands out when some are spent, and the rest have only just gasped" {
-  set_time_limit(120s)
-  parts = List.filled_by(12, seat => {
+fn hardest_crowd() -> List<Part> {
+  List.filled_by(12, seat => {
     if seat % 3 == 0 { Part { mood: :tired, from: 19 } } else { Part { mood: :gasping, from: 22 } }
   })
+}
 
-  at = each(rate, 96_000.0, 192_000.0)
+test "a warning stands out when some are spent, and the rest have only just gasped" {
+  set_time_limit(120s)
+  (parts, at) = (hardest_crowd(), each(rate, 96_000.0, 192_000.0))
   expect gain_among(Member.all[each(0..12)], parts, each(Loudness.p, Loudness.ff), at: at) > 3.0
+}
+
+// Chords that someone might write: as high and as low as the choir goes, in unison, and in a
+// cluster.
+const extremes: List<Text> = [
+  "G3 C4 E4 G4 B4 C5 D5 F5 G5 A5",
+  "E2 F2 F#2 C3 Eb3 F3 G3 A3 C4 D4",
+  "G3 D4",
+  "E2 F2 F#2 C4 G5 A5",
+  "G3 G#3 A3 Bb3 B3 C4 C#4 D4 Eb4 E4",
+]
+
+fn drone(notes: Str) -> Piece { own("Drone", "X: {notes} p\n".repeat(2)) }
+
+test "in the most extreme chords, a warning still stands out, and nothing clips" {
+  set_time_limit(120s)
+  (piece, member) = (drone(extremes[each(0..5)]), each(Member.abe, Member.lucia))
+  for loudness in [Loudness.p, Loudness.ff] {
+    expect gain_among(member, hardest_crowd(), loudness, piece: piece) > 3.0
+  }
+
+  all_tiring = List.filled(12, Part { mood: :tired, from: tiring_tick })
+  expect hear_scene(scene(member, all_tiring, :ff, piece: piece)).1 < 0.85
 }
 
 test "whatever the choir is doing, it's as loud and as breathy at any device's rate" {

@@ -1,5 +1,6 @@
 import test_tabs { BrowserTab, css, open_tab, wait }
-import ../helpers { conduct, singer }
+import ../helpers { conduct, open_with, singer }
+import ../rules/samples { thirteenth }
 
 with test_tabs
 
@@ -99,6 +100,16 @@ test "on any screen, a small slide is a breath, and a drag to the next string is
 
   slide(tab, :greta, -3.0 * tab.bounding_box(css("#risers")).height / 41.0)
   expect tab.name_of(singer(:greta)) == "Greta, F4, easy"
+}
+
+test "a singer can be dragged to a string that's a semitone away" {
+  set_time_limit(120s)
+  (width, height) = each((844, 390), (390, 800), (1280, 800))
+  tab = open_with([("Close", thirteenth.repeat(2))])
+  tab.click("Begin")
+  tab.resize(width, height)
+  slide(tab, :emil, -tab.bounding_box(css("#risers")).height / 41.0)
+  expect tab.name_of(singer(:emil)) == "Emil, B♭3, easy"
 }
 
 test "the keys pick, move and rest a singer" {
