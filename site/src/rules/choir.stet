@@ -48,7 +48,10 @@ pub fn Choir.new(piece: Piece) -> Choir {
   claim result.is_whole() and result.piece == piece and result.tick == 0
 
   notes = piece.first_notes()
-  Choir { piece, singers: Member.all.map(member => Singer(member, notes[Int(member)])) }
+  Choir {
+    piece,
+    singers: List.filled_by(notes.size, seat => Singer(Member.all[seat], notes[seat])),
+  }
 }
 
 pub fn Choir.singer(self, member: Member) -> read Singer { @singers[Int(member)] }

@@ -34,7 +34,7 @@ fn mark_odd_lines(edit lines: [Line]) {
     if line.chord is some(chord) { tally.get_or_insert(chord.parts.size, 0) += 1 }
   }
 
-  usual = tally.keys().max_by(parts => tally[parts]) else return
+  (usual, _) = tally.map((parts, count) => (parts, count)).max_by(((_, count)) => count) else return
   model = lines.first_where(line => line.chord?.parts.size == some(usual))?.number else return
   for edit line in lines {
     if line.chord is some(chord) and chord.parts.size != usual {

@@ -29,9 +29,13 @@ spec fn spelled(pause: Int, cue: Cue) -> [u8] {
     + if cue is :cross(_, pitch) { signed_decimal(pitch) } else { [] }
 }
 
+spec fn spelled_piece(piece: Piece) -> [u8] {
+  if piece is :own(written) { "own".bytes + codec.hex_of(written.text) } else { piece.name }
+}
+
 spec fn spells(words: [[u8]], piece: Piece, length: Int, cues: [TimedCue]) -> Bool {
   words.size == cues.size + 2
-    and words[0] == write_piece(piece)
+    and words[0] == spelled_piece(piece)
     and words[1] == signed_decimal(length)
     and every index, given in cues {
       words[index + 2] == spelled(given.tick - tick_before(cues, index), given.cue)
@@ -62,7 +66,7 @@ fn write_script(recording: Recording) -> Text {
 }
 
 fn write_piece(piece: Piece) -> Text {
-  claim not result.bytes.has('-')
+  claim result == spelled_piece(piece) and not result.bytes.has('-')
 
   if piece is :own(written) { "own{codec.hex(written.text)}" } else { piece.name }
 }
@@ -148,10 +152,21 @@ fn perform(script: Script) -> Recording? {
 
 fn read_piece(word: Str) -> Piece? {
   claim every piece: Piece {
-    if word == write_piece(piece) { result == some(piece) }
+    if word == spelled_piece(piece) { result == some(piece) }
   }
 
   digits = word.strip_prefix("own") else return built_in.first_where(piece => piece.name == word)
+  prove every piece: Piece {
+    if word == spelled_piece(piece) {
+      piece is :own(written) and codec.hex_decoded(digits) == some(written.text.bytes)
+    }
+  } by {
+    if piece is :own(written) {
+      prove digits == codec.hex_of(written.text)
+      codec.hex_round_trip(written.text)
+    }
+  }
+
   bytes = try codec.from_hex(digits)
   Piece.own(Frozen.of(try score.read(try bytes.utf8())))
 }

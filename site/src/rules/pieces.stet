@@ -3,6 +3,7 @@ import ./chord { Chord }
 import ./notation { read_chord }
 import ./pitch { Pitch, note }
 import ./score { Score }
+import ./seating { is_seating }
 import ./singer { Loudness }
 import ./ticks { ticks_per_second }
 
@@ -72,16 +73,22 @@ pub fn Piece.chords(self) -> [Chord] {
 
 pub fn Piece.round_ticks(self) -> Int { @chords().size * chord_ticks }
 
+fn read_seats(names: Str) -> List<Pitch> { names.split(' ').list().map(name => note(name)) }
+
+const evensong_seats = read_seats("F2 C3 C3 C3 A3 A3 A3 F4 F4 F4 C5 C5")
+const aurora_seats = read_seats("A♭2 A♭2 E♭3 E♭3 C4 C4 E♭4 E♭4 G4 G4 G4 C5")
+const vault_seats = read_seats("G2 G2 D3 D3 B♭3 B♭3 D4 D4 F4 A4 A4 D5")
+
 // The note that each member begins on, from Abe to Lucia.
 pub fn Piece.first_notes(self) -> List<Pitch> {
-  names = match self {
-    :evensong => "F2 C3 C3 C3 A3 A3 A3 F4 F4 F4 C5 C5"
-    :aurora => "A♭2 A♭2 E♭3 E♭3 C4 C4 E♭4 E♭4 G4 G4 G4 C5"
-    :vault => "G2 G2 D3 D3 B♭3 B♭3 D4 D4 F4 A4 A4 D5"
-    :own(score) => return score.chords[0].seating()
-  }
+  claim is_seating(result, @chords()[0].notes())
 
-  names.split(' ').list().map(name => note(name))
+  match self {
+    :evensong => evensong_seats
+    :aurora => aurora_seats
+    :vault => vault_seats
+    :own(score) => score.chords[0].seating()
+  }
 }
 
 pub fn Piece.chord_at(self, tick: Size) -> read Chord {

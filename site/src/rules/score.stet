@@ -2,8 +2,6 @@
 import ./chord { Chord }
 import ./draft { Draft }
 import ./notation { write_chords }
-import ./pitch { Pitch }
-import ./singer { Loudness }
 
 // `text` is what's saved and linked. Its first line is the title, and the rest are the chords.
 pub type Score {
@@ -40,8 +38,17 @@ pub fn Score.is_identical(self, other: Score) -> Bool {
 }
 
 // Whether they differ only in their titles, names and spelling.
-pub fn Score.sounds_like(self, other: Score) -> Bool { @music() == other.music() }
+pub fn Score.sounds_like(self, other: Score) -> Bool {
+  claim result
+    == (@chords.size == other.chords.size and every index, chord in @chords {
+      chord.parts == other.chords[index].parts and chord.loudness == other.chords[index].loudness
+    })
 
-fn Score.music(self) -> List<(List<Pitch?>, Loudness)> {
-  @chords.map(chord => (chord.parts, chord.loudness))
+  if @chords.size != other.chords.size { return false }
+  for index, chord in @chords {
+    theirs = other.chords[index]
+    if chord.parts != theirs.parts or chord.loudness != theirs.loudness { return false }
+  }
+
+  true
 }
