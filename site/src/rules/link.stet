@@ -161,10 +161,7 @@ fn read_piece(word: Str) -> Piece? {
       piece is :own(written) and codec.hex_decoded(digits) == some(written.text.bytes)
     }
   } by {
-    if piece is :own(written) {
-      prove digits == codec.hex_of(written.text)
-      codec.hex_round_trip(written.text)
-    }
+    if piece is :own(written) { codec.hex_round_trip(written.text) }
   }
 
   bytes = try codec.from_hex(digits)

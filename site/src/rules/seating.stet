@@ -42,8 +42,6 @@ pub fn find_seating(notes: [Pitch]) -> List<Pitch> fails Obstacle {
   var seats = List<Pitch>(), crowd = 0, next = 0
   for seat, member in Member.all {
     invariant seats.size == seat and 0 <= crowd <= next <= notes.size and next - crowd <= seat
-    invariant every at, pitch in seats { notes.has(pitch) and Member.all[at].can_reach(pitch) }
-    invariant every index in 0..next { seats.has(notes[index]) }
     invariant crowd == notes.size
       or every at in 0..seat - (next - crowd) { Member.all[at].highest < notes[crowd] }
 
