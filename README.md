@@ -15,7 +15,7 @@ Each string is a note of the chord. A singer's robe shows their air, and the rai
 - **Drag** one up or down to another string. A dashed blue string is a note that's about to enter. It can be sung for six seconds before it's required.
 - **With keys,** a singer's initial (A to L) grants a breath. Shift with the initial picks them, ↑ and ↓ move them, and ← and → pick a neighbor. P pauses.
 
-There are three pieces. Each is a ring of eight chords that takes 80 seconds, and each round is a step louder, up to very loud. A performance ends when you press Finish, or when the chord has been broken for ten seconds in all. You can then hear it again, with each hole marked on a timeline, listed with its cause, and sounded as a knock. One of up to an hour can be sent to a friend as a link.
+There are three pieces, and you can write more. Each of the three is a ring of eight chords that takes 80 seconds. Each round is a step louder, up to very loud. A performance ends when you press Finish, or when the chord has been broken for ten seconds in all. You can then hear it again, with each hole marked on a timeline, listed with its cause, and sounded as a knock. One of up to an hour can be sent to a friend as a link.
 
 A knock sounds as each listed hole opens, and at no other time. Holes that open together share one. Starting, resuming or jumping into the middle of a hole gives none, and playing from its very first moment does. While you conduct, it comes up to a twentieth of a second after the note drops out, since a note that's covered within that tick isn't a hole.
 
@@ -38,22 +38,37 @@ The choir begins in the most even seating that makes the first chord whole, whic
 
 Up to twelve pieces are saved in the browser. A best survives an edit of the title, names or spelling, and any other edit clears it. A link and "Hear your last" carry the piece as it was sung, whatever is edited or deleted later. "Keep this piece" saves it, unless you have an identical one. A link whose piece breaks a rule is refused.
 
+These were left open, and have been decided:
+
+- A line's number is its place in the text, counting blank lines. A line gives only its first fault. If lines have different numbers of parts, the commonest number is taken to be right, and the others can still be listened to.
+- Characters are counted as Unicode code points, and a run of spaces is one space. A long dash is a rest too. An octave is one digit, and a note above G9 isn't a note.
+- Pieces are identical if their titles, names, spellings and music all are. You may save two of your own that are, and each has its own best.
+- A piece from a link or from "Hear your last" earns a best only while you have an identical one. Otherwise "Pieces" goes back to Evensong.
+- Singers follow their part even when another part enters on the note that they're leaving. Nobody can be sent to that note early, so it may be too hard to hold.
+- A saved piece that breaks a rule, as one altered by hand may, has no card and doesn't count toward the twelve.
+- A ring of more than eight shows the present chord and the next seven. The names of strings that are close together move apart, and keep their order.
+
 ## The rules, and how they're kept
 
 ### Proved
 
+These hold in every piece, whoever wrote it.
+
+- **A chord whose notes rise is accepted exactly when these twelve can sing it whole.** That's when there's some way to give each a note in their range, with no note left over. No chord can be made in any other way, whether it's typed, saved or linked. Reading the notes from the text, and the words of the reason, are only tested.
+- **Every performance begins whole.** That its seating is the most even is only tested.
 - **Nobody sings outside their range, or while breathing in.** That's about the note that the rules give the synthesizer. The voice itself adds vibrato, sags when it's tired, and takes a moment to fade.
 - **A chord is whole exactly when every required note has someone singing it.** A singer who stands on a note and breathes doesn't count. A tired one does.
 - **A singer gasps exactly when their air runs out, and only after sounding tired for the three seconds before.** No cue or change of chord can cut that short. The seconds are the music's, which stop in a pause.
 - **Higher and louder notes take more air.** Height is judged within each singer's own range.
 - **The choir follows every valid cue, and no other.** Anyone who's singing may breathe, and anyone may cross to another note in their range that's in the chord, or enters within six seconds. That singer does as they're told, and nobody else changes.
 - **A breath ends after two seconds with full air, and a gasp after four with half,** whatever cues and changes come meanwhile.
-- **Singers keep their notes until a cue or a change of chord.** At a change each follows their part, or else takes the nearest note of the new chord that they can reach.
+- **Singers keep their notes until a cue or a change of chord.** At a change each follows their part, or else takes the nearest note of the new chord that they can reach, or the lower of two.
 - **The recording marks every note that was missing at every tick, and no others.** Each hole is listed once and in one piece. Each tick is rightly added to the broken time, the unbroken time and the longest unbroken time, and a performance is 100% whole exactly when it has no holes.
 - **A replay has the choir that sang, at every tick,** wherever it's started from.
-- **A link gives back the whole recording,** with its holes and figures, for any performance of up to an hour. That's from the recording to the link's text and back, in one version of the page.
+- **A link gives back the whole recording,** with its piece, holes and figures, for any performance of up to an hour. That's from the recording to the link's text and back, in one version of the page.
 - **Whatever is read from a link could have been conducted,** even if the link was written by hand.
-- **The synthesizer is given the choir that's singing or being replayed, and otherwise silence.** Each voice holds its own singer's sound. A singer who tired less than half a second ago begins their warning, unless their voice was sounding tired already, and no frame of the screen is allowed to take up half a second of music.
+- **Saving, editing or deleting one piece changes no other.** A best survives just those edits that leave every chord's pitches, rests and loudness alone, and is beaten only by a performance of that same music. That's about the list of pieces, and not the browser's storing of it. The page deletes one only after a yes.
+- **The synthesizer is given the choir that's singing or being replayed, or the chord that "Listen" asks for, and otherwise silence.** That chord is whole, in range and without strain. Each voice holds its own singer's sound. A singer who tired less than half a second ago begins their warning, unless their voice was sounding tired already, and no frame of the screen is allowed to take up half a second of music.
 - **A knock comes due exactly when a listed hole opens.** Recording a tick adds one just if the list grows. A replay moves one tick at a time, and adds one just as it reaches, starts at or jumps to a hole's first tick. Nothing else adds any, and the synthesizer begins those that it's owed in turn, and no others.
 
 Where the proofs stop:
@@ -66,20 +81,23 @@ Where the proofs stop:
 
 ### Only tested
 
+- **That a seating is the most even,** and wins its ties, against a slow model in which everyone tries every note.
+- **That nothing you edit or delete changes a link or your last performance.** Each holds its piece's whole text, and is read without looking at the saved pieces.
+- The limits on titles, names, parts and saved pieces, how notes are spelled, that "Listen" lasts two seconds, and "Keep this piece".
 - **That the warning can be heard.** Tests measure the samples. As a singer tires, their voice falters with a rush of air, and stays at least a fifth of a semitone flat.
-  - The measure is hiss, which is the power from 4 to 6 kHz. Over the next half second, the whole choir's hiss is more than three times what it would have been had that singer stayed fresh. That's so however many others are tired, breathing or gasping, soft or very loud, on devices from 44.1 to 192 kHz.
+  - The measure is hiss, which is the power from 4 to 6 kHz. Over the next half second, the whole choir's hiss is more than three times what it would have been had that singer stayed fresh. That's so however many others are tired, breathing or gasping, soft or very loud, on devices from 44.1 to 192 kHz. It's also tried in the highest and lowest chords, a unison and a cluster.
   - Its limit is that singers who tire within half a second of each other give one warning. They triple the hiss together, and not each alone.
   - To leave room for it, the choir's tired voices are together no breathier than two spent ones, and its gasps no louder than one at its height. The chord is heard through a warning, and nothing clips. A breath has no note in it.
 - **That the knocks match the list of holes.** Tests conduct, pause, replay and scrub the page, and time the knocks in the samples. A knock that can't be sounded within half a second is dropped, so sound that comes late brings no old ones (test/late-sound.mjs).
-- **That the sound reaches the speakers.** test/speakers.mjs records the built page's output in Chromium. It finds the chord in both channels, a warning, a hole with one knock, silence in a pause, and sound again after the browser has suspended it.
+- **That the sound reaches the speakers.** test/speakers.mjs records the built page's output in Chromium. It finds the chord in both channels, a warning, a hole with one knock, silence in a pause, sound again after the browser has suspended it, and the chord of "Listen".
 - **That a browser with no sound gets a notice,** and can still be conducted. test/no-sound.mjs tries five ways to refuse, and four to stay silent with no error. The notice comes if there's no sound within two seconds of asking, and the choir pauses if the browser stops it later. If the browser only refused to open or start its audio, it's asked again when you resume, and the notice goes if it agrees.
 - That a hole is blamed on the right singer, and the count of gasps. Of those who had its note, after any change of chord, that's the last to fall silent or leave.
 - That a link is copied and opened, and that one which is cut short is refused. An older link, without "begin" and "end", can't show that it was cut, and no link shows a changed digit that still makes sense.
 - That your latest performance and your best outlast a reload, a closed tab and a friend's link. A crash loses what was sung since the last pause.
-- That old links keep their meaning. They hold cues and not sound, so changing a piece or the rates of breathing would alter or break them. A test keeps one for each piece.
-- That a round of each piece can be held with no hole and no gasp, at one cue in three quarters of a second.
+- That old links keep their meaning. They hold cues and not sound, so changing a piece or the rates of breathing would alter or break them. A test keeps one for each of the three.
+- That a round of each of the three can be held with no hole and no gasp, at one cue in three quarters of a second.
 - What the page draws, the figures that it shows, and the pointer, touch and keys.
-- That all twelve singers and the hint are in view while you conduct, on screens down to 568 by 320.
+- That all twelve singers and the hint are in view while you conduct, on screens down to 568 by 320, and that no string's name covers another's. On a short screen, strings a semitone apart are about five pixels apart, so a tap that slides as far counts as a drag.
 - That a review's times, causes and headings can be read in full, on screens from 320 wide. The timeline names each chord, or past two rounds, each round. Where those won't fit, it gives times or every few rounds, and a last stretch that's too short has no heading.
 
 Nobody has listened to it yet, and no test can say that a warning sounds like a breath.
@@ -88,9 +106,10 @@ Nobody has listened to it yet, and no test can say that a warning sounds like a 
 
 | In site/src | |
 |-|-|
-| rules/ | The singers, pieces, recording, coach and links, with no vars or views. Only proofs use performed.stet and recorded.stet |
+| rules/ | The singers, chords, seating, notation, pieces, recording, coach and links, with no vars or views. Only proofs use performed.stet and recorded.stet |
 | audio/ | The synthesizer. Only speakers.stet uses the browser |
 | session.stet | What's being conducted or replayed, and its clock |
+| my_pieces.stet | The saved pieces, whose rules are in rules/shelf.stet |
 | views/ | The stage and the screens, each with its styles |
 
 Check it with `stet prove --thorough` and `stet test --thorough --scripts`. The scripts in test/ need node and Chromium, and run in real time.
@@ -98,6 +117,8 @@ Check it with `stet prove --thorough` and `stet test --thorough --scripts`. The 
 Of Stet's parts, it uses the look, icons, dialog, toasts, the shortcuts' listener and key caps, extra/data_table, and the dragging helper of extra/sortable. It leaves these:
 
 - extra/sortable's lists, since a singer is dropped on a pitch and not into an order.
+- extra/code_view's field for the chords, since it takes the Tab key to indent, and has no place for a button on each line.
+- extra/data_table for the singers' ranges, which are twelve names with a line each.
 - The shortcuts' help sheet, which would take 25 rows for what two sentences say.
 - Tabs, since the cards of pieces choose a setting and have no panels.
 - extra/zoomable for the timeline, where a drag has to move the playhead.

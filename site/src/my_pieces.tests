@@ -94,3 +94,10 @@ test "a ring of more than eight shows the present chord, and the seven after it"
   expect tab.texts(css("ol li")) == ["3", "4", "5", "6", "7", "8", "9", "1"]
   expect tab.texts(css("li[aria-current]")) == ["3"]
 }
+
+test "nothing that's pressed or typed at random breaks the cards or the editor" {
+  set_time_limit(120s)
+  tab = open_with([("Amen", amen), ("Cadence", cadence)])
+  for button in each<List<Text>>([], ["Edit Amen"]) { tab.click(button) }
+  tab.run_random_steps(40)
+}
