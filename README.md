@@ -44,7 +44,7 @@ These were left open, and have been decided:
 - Characters are counted as Unicode code points, and a run of spaces is one space. A long dash is a rest too. An octave is one digit, and a note above G9 isn't a note.
 - Pieces are identical if their titles, names, spellings and music all are. You may save two of your own that are, and each has its own best.
 - A piece from a link or from "Hear your last" earns a best only while you have an identical one. Otherwise "Pieces" goes back to Evensong.
-- Singers follow their part even when another part enters on the note that they're leaving. Nobody can be sent to that note early, so it may be too hard to hold.
+- Singers follow their part even when another part enters on the note that they're leaving. Anyone who is sent there early leaves with them, so that change may be too hard to hold.
 - A saved piece that breaks a rule, as one altered by hand may, has no card and doesn't count toward the twelve.
 - A ring of more than eight shows the present chord and the next seven. The names of strings that are close together move apart, and keep their order.
 
