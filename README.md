@@ -23,7 +23,7 @@ Hints are on until you turn them off, and "Watch it done" gives a demonstration.
 
 ## Writing your own
 
-"Write your own" opens a title and the chosen piece's chords. Each line is a chord: a name, a colon, its parts from the bottom up, and a loudness (p, mp, mf, f or ff).
+"Write your own" opens a title and the chosen piece's chords. Each line is a chord: a name, a colon, its parts from the bottom up, and a loudness (p, mp, mf, f, ff or fff).
 
     Fmaj7: F2 C3 A3 E4 - C5 p
 
@@ -36,15 +36,18 @@ Each bad line is listed with its reason, and each good chord has "Listen", which
 
 The choir begins in the most even seating that makes the first chord whole, which has the least sum of the squares of the numbers on each note. In a tie Abe takes the lowest note that he can, then Boris, and so on. A round is once through the ring, at ten seconds a chord. Of two equally near notes at a change, a singer takes the lower. A piece may be too hard to hold.
 
+For a climax, write fff, which is called "thunderous". It sounds louder than ff, and takes 1.4 times the air. The rounds stop at ff, so a chord is fff in every round if it's written so, and otherwise never.
+
 Up to twelve pieces are saved in the browser. A best survives an edit of the title, names or spelling, and any other edit clears it. A link and "Hear your last" carry the piece as it was sung, whatever is edited or deleted later. "Keep this piece" saves it, unless you have an identical one. A link whose piece breaks a rule is refused.
 
 These were left open, and have been decided:
 
+- A voice tires on its last quarter of air, which at fff could be gone in two and a half seconds. To keep the three seconds of warning, it tires on its last 35% during an fff chord and for the three seconds before one. It then stays tired until it breathes. That costs no air, and moves no gasp.
 - A line's number is its place in the text, counting blank lines. A line gives only its first fault. If lines have different numbers of parts, the commonest number is taken to be right, and the others can still be listened to.
 - Characters are counted as Unicode code points, and a run of spaces is one space. A long dash is a rest too. An octave is one digit, and a note above G9 isn't a note.
 - Pieces are identical if their titles, names, spellings and music all are. You may save two of your own that are, and each has its own best.
 - A piece from a link or from "Hear your last" earns a best only while you have an identical one. Otherwise "Pieces" goes back to Evensong.
-- Singers follow their part even when another part enters on the note that they're leaving. Anyone who is sent there early leaves with them, so that change may be too hard to hold.
+- Singers follow their part even when another part enters on the note that they're leaving. Anyone who is sent there early leaves with them, so that change may be too hard to hold. The owner has confirmed this.
 - A saved piece that breaks a rule, as one altered by hand may, has no card and doesn't count toward the twelve.
 - A ring of more than eight shows the present chord and the next seven. The names of strings that are close together move apart, and keep their order.
 
@@ -97,7 +100,7 @@ Where the proofs stop:
 - That old links keep their meaning. They hold cues and not sound, so changing a piece or the rates of breathing would alter or break them. A test keeps one for each of the three.
 - That a round of each of the three can be held with no hole and no gasp, at one cue in three quarters of a second.
 - What the page draws, the figures that it shows, and the pointer, touch and keys.
-- That all twelve singers and the hint are in view while you conduct, on screens down to 568 by 320, and that no string's name covers another's. On a short screen, strings a semitone apart are about five pixels apart, so a tap that slides as far counts as a drag.
+- That all twelve singers and the hint are in view while you conduct, on screens down to 568 by 320, and that no string's name covers another's. On a short screen, strings a semitone apart are about five pixels apart, so a tap that slides as far counts as a drag. The owner accepts that.
 - That a review's times, causes and headings can be read in full, on screens from 320 wide. The timeline names each chord, or past two rounds, each round. Where those won't fit, it gives times or every few rounds, and a last stretch that's too short has no heading.
 
 Nobody has listened to it yet, and no test can say that a warning sounds like a breath.
