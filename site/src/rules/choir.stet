@@ -231,6 +231,9 @@ pub fn Choir.advance(edit self) {
   for edit singer in @singers { singer.advance(loudness) }
   if (@tick + 1) % chord_ticks == 0 { @change_notes() }
   @tick += 1
+  if @piece.is_fff_near(@tick) {
+    for edit singer in @singers { singer.brace_for_fff() }
+  }
 }
 
 fn Choir.change_notes(edit self) {

@@ -1,5 +1,5 @@
 import ./pitch { note }
-import ./samples { Sample, own }
+import ./samples { Sample, own, thunder }
 
 fn after(take choir: Choir, ticks: Int) -> Choir {
   for _ in 0..ticks { choir.advance() }
@@ -60,4 +60,64 @@ test "of two equally near notes, a singer whose part rests takes the lower" {
   choir = after(Choir(own("Tie", "A: C3 - E4 - C5 p\nB: C3 D4 - F#4 C5 p")), 199)
   expect choir.singer(:greta).pitch == note("E4")
   expect after(choir, 1).singer(:greta).pitch == note("D4")
+}
+
+// Hana begins with 57,600, and spends 31 × 14 = 434 a tick.
+test "at fff a voice tires on its last 35%" {
+  hana = [35, 36, 132, 133].map(tick => after(Choir(own("Thunder", thunder)), tick).singer(:hana))
+  expect hana.map(singer => singer.sound()) == [:tone(62, 0), :tone(62, 40), :tone(62, 100), :gasp]
+}
+
+// Emil begins with 76,800, and spends 30 × 7 = 210 a tick, so he's down to 35% at tick 166.
+test "a voice tires early for the three seconds before fff, and before no other loudness" {
+  (next, strain) = each(("ff", 0), ("fff", 40))
+  choir = Choir(own("Rise", "G: G2 G3 D4 B4 mf\nG: G2 G3 D4 B4 {next}"))
+  expect [165, 166].map(tick => after(choir, tick).singer(:emil).sound())
+    == [:tone(55, 0), :tone(55, strain)]
+
+  // Hana passes 35% at tick 72, which is too soon to matter, and a quarter at tick 128.
+  expect after(choir, 127).singer(:hana).sound() == :tone(62, 0)
+}
+
+// Sings on while it listens to the sound alone. `strained` is how long each has sounded tired.
+fn hear_warnings(edit choir: Choir, edit strained: [Int], ticks: Int) {
+  for _ in 0..ticks {
+    before = choir.singers.map(singer => singer.sound())
+    choir.advance()
+    for seat, singer in choir.singers {
+      strained[seat] = if before[seat] is :tone(_, 40..=100) { strained[seat] + 1 } else { 0 }
+      if singer.sound() == :gasp and before[seat] != :gasp { expect strained[seat] >= 60 }
+
+      // A warning is never taken back.
+      if strained[seat] > 0 { expect singer.sound().mood() != :easy }
+    }
+  }
+}
+
+// Nobody spends air faster than Lucia on A5. The breath sets how much she has when fff comes.
+test "the highest note gets its whole warning, however suddenly it's reached or turns to fff" {
+  set_time_limit(120s)
+  (soft, breath) = (each("p", "ff", "fff"), 5 * each(0..40))
+  chords = "X: G2 D4 A5 {soft}\n".repeat(2) + "X: G2 D4 A5 fff"
+  for leap in [200, 370, 400, 430] {
+    var choir = Choir(own("Summit", chords)), strained = List.filled(12, 0)
+    expect choir.follow(:cross(:lucia, note("D4")))
+    hear_warnings(edit choir, edit strained, breath)
+    expect choir.follow(:breathe(:lucia))
+    hear_warnings(edit choir, edit strained, leap - breath)
+    expect choir.follow(:cross(:lucia, note("A5")))
+    hear_warnings(edit choir, edit strained, 700 - leap)
+  }
+}
+
+test "in any piece, every gasp follows three seconds of strain" (
+  sample: Sample,
+  steps: List<(Member, Bool?, u8)>,
+) {
+  var choir = Choir(sample.piece()), strained = List.filled(12, 0)
+  for (member, direction, ticks) in steps {
+    crossing = if direction is some(is_up) { choir.step(member, is_up) } else { none }
+    _ = choir.follow(crossing else :breathe(member))
+    hear_warnings(edit choir, edit strained, ticks)
+  }
 }

@@ -20,7 +20,7 @@ pub fn read_chord(line: Str) -> Chord fails Fault {
   var parts = List<Note?>()
   for word in words[..words.size - 1] { parts.push(read_part(word)) }
   loudness = Loudness.from_name(last)
-    else fail Fault("It ends with “{last}”, and not with a loudness: p, mp, mf, f or ff.")
+    else fail Fault("It ends with “{last}”, and not with a loudness: p, mp, mf, f, ff or fff.")
 
   if not (fewest_parts <= parts.size <= most_parts) {
     fail Fault("A chord has {fewest_parts} to {most_parts} parts, and “{name}” has {parts.size}.")

@@ -10,6 +10,7 @@ test verdict {
   "  Gm13(no   b13) :G2\tBb3\u{a0}– B#3  F#4 ff\r" => "Gm13(no b13): G2 B♭3 - B♯3 F♯4 ff"
   "♭♭♭♭♭♭♭♭♭♭♭♭: C3 E4 mp"                         => "♭♭♭♭♭♭♭♭♭♭♭♭: C3 E4 mp"
   "X: E2 F2 F#2 C4 G5 A5 p"                        => "X: E2 F2 F♯2 C4 G5 A5 p"
+  "G: G2 G3 D4 B4 fff"                             => "G: G2 G3 D4 B4 fff"
   "X: - - - - C3 - - - E4 - f"                     => "X: - - - - C3 - - - E4 - f"
 }
 
@@ -24,7 +25,7 @@ test verdict {
 
 test verdict {
   "D: D3 H3 F#4 D5 p"             => "“H3” isn't a note, such as C4, F#2 or Bb3."
-  "G/D: D3 B3 G4 D5"              => "It ends with “D5”, and not with a loudness: p, mp, mf, f or ff."
+  "G/D: D3 B3 G4 D5"              => "It ends with “D5”, and not with a loudness: p, mp, mf, f, ff or fff."
   "D3 A3 F#4 p"                   => "“D3 A3 F#4 p” has no colon after its name."
   " : D3 F#4 p"                   => "It has no name before its colon."
   "D:7: D3 F#4 p"                 => "The name “D:7” has a colon in it."

@@ -4,7 +4,7 @@ import ./notation { read_chord }
 import ./pitch { Pitch, note }
 import ./score { Score }
 import ./seating { is_seating }
-import ./singer { Loudness }
+import ./singer { Loudness, shortest_warning }
 import ./ticks { ticks_per_second }
 
 pub const chord_ticks = 10 * ticks_per_second
@@ -97,9 +97,19 @@ pub fn Piece.chord_at(self, tick: Size) -> read Chord {
 
 pub fn Piece.chord_after(self, tick: Size) -> read Chord { @chord_at(tick + chord_ticks) }
 
-// Each round is a step louder than the last.
+// Each round is a step louder than the last, up to ff.
 pub fn Piece.loudness_at(self, tick: Size) -> Loudness {
-  Loudness.all.get(Int(@chord_at(tick).loudness) + tick / @round_ticks()) else :ff
+  claim (result == :fff) == (@chords()[tick / 200 % @chords().size].loudness == :fff)
+
+  written = @chord_at(tick).loudness
+  if written == :fff { return :fff }
+  Loudness.all[min(Int(written) + tick / @round_ticks(), Int(Loudness.ff))]
+}
+
+// Whether it's fff now, or will be within the time that a warning takes.
+pub fn Piece.is_fff_near(self, tick: Size) -> Bool {
+  @chord_at(tick).loudness == :fff
+    or (ticks_until_change(tick) <= shortest_warning and @chord_after(tick).loudness == :fff)
 }
 
 pub fn ticks_until_change(tick: Size) -> Int { chord_ticks - tick % chord_ticks }

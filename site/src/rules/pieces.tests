@@ -1,5 +1,5 @@
 import ./members { Member }
-import ./samples { amen, own }
+import ./samples { amen, own, thunder }
 
 test "the chords go round, and get louder until they're very loud" {
   piece = Piece.evensong
@@ -53,4 +53,11 @@ test "a copy of Evensong is seated evenly, and Evensong itself as it always was"
 
 test "a note that one part hands to another is open only once" {
   expect own("Relay", "C: C3 - E4 p\nC: C3 E4 G4 p").open_notes(199) == [48, 64]
+}
+
+test "a chord that's written fff is so in every round, and the others stop at ff" {
+  piece = own("Thunder", thunder)
+  expect List.filled_by(8, index => piece.loudness_at(200 * index))
+    == [:fff, :mf, :fff, :f, :fff, :ff, :fff, :ff]
+  expect [71_600, 71_799, 71_800].map(tick => piece.loudness_at(tick)) == [:fff, :fff, :ff]
 }

@@ -1,7 +1,7 @@
 import ./holes { Cause }
 import ./members { Member }
 import ./pitch { note }
-import ./samples { Sample, amen, cadence, own }
+import ./samples { Sample, amen, cadence, own, thunder }
 
 fn Recording.run_to(edit self, tick: Int) {
   while @length() < tick { @advance() }
@@ -155,4 +155,18 @@ test "a note that enters is a hole unless someone is sent to it" {
   expect conducted.holes == []
   expect conducted.choir.singers.map(singer => conducted.choir.spell(singer.pitch)).join(" ")
     == "F2 F2 A3 A3 A3 A3 F4 F4 F4 C5 C5 C5"
+}
+
+test "Thunder, left untouched, falls apart at 1:37, or at 2:12 with ff on both lines" {
+  (chords, first_gasp, figures) = each(
+    ("{thunder}", 133, (97, 89, 6, 85)),
+    (thunder.replace("fff", "ff").replace("mf", "ff"), 186, (132, 92, 9, 108)),
+  )
+  var recording = Recording(own("Thunder", chords))
+  while recording.gasps == 0 { recording.advance() }
+  expect (recording.length(), recording.gasps) == (first_gasp, 1)
+  expect recording.choir.singer(:hana).sound() == :gasp
+  recording.run_out()
+  expect (recording.length() / 20, recording.percent_whole(), recording.holes.size, recording.gasps)
+    == figures
 }

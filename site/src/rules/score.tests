@@ -24,7 +24,7 @@ test "blank lines and spare spaces don't count" {
 test "every bad line is listed, by its place in the text" {
   expect faults("Amen", "D: D3 H3 F#4 D5 p\n\nG/D: D3 B3 G4 D5") == [
     "1: “H3” isn't a note, such as C4, F#2 or Bb3.",
-    "3: It ends with “D5”, and not with a loudness: p, mp, mf, f or ff.",
+    "3: It ends with “D5”, and not with a loudness: p, mp, mf, f, ff or fff.",
   ]
 }
 
@@ -57,6 +57,7 @@ test "only a title, a name or a spelling can change, and leave a piece sounding 
     ("F#4", "F4", false),
     ("B3", "-", false),
     ("mp", "mf", false),
+    ("mp", "fff", false),
     ("D5 p", "D5 p\nD: D3 A3 F#4 D5 p", false),
   )
   (original, edited) = (write("Amen", amen), write("Amen", amen.replace(before, after)))

@@ -14,19 +14,24 @@ const air_after_gasp = full_air / 2
 // can be heard from its first moment.
 const tired_air = full_air / 4
 pub const first_strain = 40
-const shortest_warning = 3 * ticks_per_second
-const fastest_drain = 430
+pub const shortest_warning = 3 * ticks_per_second
+
+// At fff a quarter could be gone too soon, so a voice tires with 1.4 times as much left.
+const early_tired_air = tired_air * 14 / 10
+const fastest_ff_drain = 430
+const fastest_fff_drain = 602
 
 pub type Air = Int where 0 <= it <= full_air
 pub type Strain = Int where 0 <= it <= 100
 pub type TicksLeft = Int where 1 <= it <= gasp_ticks
 
-pub table Loudness | word: Str   | effort: Int {
-  p                | "soft"      | 5
-  mp               | "gentle"    | 6
-  mf               | "full"      | 7
-  f                | "loud"      | 8
-  ff               | "very loud" | 10
+pub table Loudness | word: Str    | effort: Int {
+  p                | "soft"       | 5
+  mp               | "gentle"     | 6
+  mf               | "full"       | 7
+  f                | "loud"       | 8
+  ff               | "very loud"  | 10
+  fff              | "thunderous" | 14
 }
 
 pub type Activity = singing | breathing(TicksLeft) | gasping(TicksLeft)
@@ -53,12 +58,14 @@ pub type Singer {
   pub readonly air: Air,
   pub readonly activity: Activity = :singing,
   pub readonly warned_ticks: Size = 0,
+  pub readonly tired_early: Bool = false,
 }
   claim @member.lowest <= @pitch <= @member.highest
   claim if @activity == :singing { @air > 0 }
-  claim if @activity != :singing or @air > tired_air { @warned_ticks == 0 }
-  // The last quarter of the air can't be spent faster than the warning is given.
-  claim if @activity == :singing { @air + (@warned_ticks + 1) * fastest_drain > tired_air }
+  claim if @tired_early { @activity == :singing and @air <= early_tired_air }
+  claim if not @is_tired() { @warned_ticks == 0 }
+  // Up to ff, the last quarter of the air can't be spent faster than the warning is given.
+  claim if @activity == :singing { @air + (@warned_ticks + 1) * fastest_ff_drain > tired_air }
 
 pub fn Singer.new(member: Member, pitch: Pitch) -> Singer {
   require member.can_reach(pitch)
@@ -68,7 +75,18 @@ pub fn Singer.new(member: Member, pitch: Pitch) -> Singer {
 
 pub fn Singer.is_singing(self) -> Bool { @activity == :singing }
 
-pub fn Singer.is_tired(self) -> Bool { @is_singing() and @air <= tired_air }
+pub fn Singer.is_tired(self) -> Bool { @is_singing() and (@air <= tired_air or @tired_early) }
+
+// Whether they'll have given their whole warning before they gasp, if fff comes in this many ticks
+// and they're sent to the top of their range.
+pub spec fn Singer.is_ready_for_fff(self, ticks: Int) -> Bool {
+  if @is_tired() {
+    @warned_ticks + ticks >= shortest_warning
+      or @air + (@warned_ticks + 1) * fastest_fff_drain > early_tired_air
+  } else {
+    not @is_singing() or ticks > shortest_warning or @air > early_tired_air
+  }
+}
 
 pub fn Singer.sings(self, pitch: Pitch) -> Bool { @is_singing() and @pitch == pitch }
 
@@ -91,7 +109,7 @@ pub fn Singer.sound(self) -> Sound {
   }
 
   match @activity {
-    :singing if @air > tired_air => :tone(@pitch, 0)
+    :singing if @air > tired_air => :tone(@pitch, if @tired_early { first_strain } else { 0 })
     :singing => :tone(@pitch, 100 - (100 - first_strain) * @air / tired_air)
     :breathing(_) => :breath
     :gasping(_) => :gasp
@@ -100,7 +118,7 @@ pub fn Singer.sound(self) -> Sound {
 
 // The air that one tick of singing takes. A note is high or low for the voice that sings it.
 pub fn Singer.drain(self, loudness: Loudness) -> Int {
-  claim 0 < result <= fastest_drain
+  claim 0 < result <= if loudness == :fff { fastest_fff_drain } else { fastest_ff_drain }
 
   (24 + @pitch - @member.lowest) * loudness.effort
 }
@@ -115,6 +133,10 @@ pub proof fn louder_notes_take_more_air(singer: Singer, soft: Loudness, loud: Lo
   claim singer.drain(soft) < singer.drain(loud)
 }
 
+pub proof fn fff_takes_two_fifths_more_air_than_ff(singer: Singer) {
+  claim 10 * singer.drain(:fff) == 14 * singer.drain(:ff)
+}
+
 // Grants a breath. Returns false if they're breathing in already.
 pub fn Singer.breathe(edit self) -> Bool {
   claim result == old @is_singing()
@@ -124,6 +146,7 @@ pub fn Singer.breathe(edit self) -> Bool {
   if not @is_singing() { return false }
   @activity = :breathing(breath_ticks)
   @warned_ticks = 0
+  @tired_early = false
   true
 }
 
@@ -139,8 +162,14 @@ pub fn Singer.cross_to(edit self, pitch: Pitch) -> Bool {
   true
 }
 
+// Someone who's low on air tires now, and stays so until they breathe, however soft it gets.
+pub fn Singer.brace_for_fff(edit self) {
+  if @is_singing() and @air <= early_tired_air { @tired_early = true }
+}
+
 // Lets one tick pass.
 pub fn Singer.advance(edit self, loudness: Loudness) {
+  proved require loudness != :fff or @is_ready_for_fff(0)
   spec was_singing = old @is_singing()
   claim @member == old @member and @pitch == old @pitch
 

@@ -38,6 +38,11 @@ test "a singer crosses to either end of their range, and no further" {
 type Height = Int where 0 <= it <= 19
 type Step = breathe | cross(Height) | sing(ticks: u8, loudness: Loudness)
 
+// As in a choir, fff is known of three seconds ahead.
+fn with_notice(ticks: Int, loudness: Loudness) -> List<Loudness> {
+  List.filled(if loudness == :fff { 60 } else { 0 }, Loudness.ff) + List.filled(ticks, loudness)
+}
+
 // This listens to the sound alone, and doesn't rely on the singer's own count.
 test "every gasp follows three seconds of strain" (member: Member, steps: List<Step>) {
   var singer = Singer(member, member.highest), strained_ticks = 0
@@ -45,10 +50,11 @@ test "every gasp follows three seconds of strain" (member: Member, steps: List<S
     match step {
       :breathe => _ = singer.breathe()
       :cross(height) => _ = singer.cross_to(member.lowest + height)
-      :sing(ticks, loudness) => for _ in 0..ticks {
+      :sing(ticks, loudness) => for now in with_notice(ticks, loudness) {
+        if loudness == :fff { singer.brace_for_fff() }
         before = singer.sound()
         strained_ticks = if before is :tone(_, 40..=100) { strained_ticks + 1 } else { 0 }
-        singer.advance(loudness)
+        singer.advance(now)
         if singer.sound() == :gasp and before != :gasp { expect strained_ticks >= 60 }
       }
     }

@@ -3,7 +3,7 @@ import ../audio/speakers { Speakers }
 import ../audio/synth { Hearing }
 import ../helpers { FakeSpeakers, heard, open_with, seats }
 import ../rules/singer { Sound }
-import ../rules/samples { amen }
+import ../rules/samples { amen, thunder }
 
 with test_tabs, Speakers = FakeSpeakers {}
 
@@ -30,7 +30,7 @@ test "faults are listed as they're typed, and the text stays but can't be saved"
   expect listed(tab) == [
     "It needs a title.",
     "Line 1: “H3” isn't a note, such as C4, F#2 or Bb3.",
-    "Line 2: It ends with “D5”, and not with a loudness: p, mp, mf, f or ff.",
+    "Line 2: It ends with “D5”, and not with a loudness: p, mp, mf, f, ff or fff.",
   ]
   tab.press_in("Title", "enter")
   expect tab.is_disabled("Save") and tab.value("Chords") == miswritten
@@ -39,6 +39,18 @@ test "faults are listed as they're typed, and the text stays but can't be saved"
   expect listed(tab) == []
   tab.click("Save")
   expect tab.texts(css(".saved strong")) == ["Amen"]
+}
+
+test "all six loudnesses are given beside the text, and in the reason for a bad one" {
+  (tab, word) = (open_tab("/"), each("ffff", "FFF", "pp"))
+  tab.click("Write your own")
+  expect tab.has_text(css("aside"), "a loudness: p, mp, mf, f, ff or fff.")
+  tab.type("Chords", thunder.replace("fff", word))
+  expect listed(tab)
+    == ["Line 1: It ends with “{word}”, and not with a loudness: p, mp, mf, f, ff or fff."]
+  expect tab.is_disabled("Save")
+  tab.type("Chords", thunder)
+  expect listed(tab) == [] and not tab.is_disabled("Save")
 }
 
 test "a thirteenth piece is refused with a reason, but one of the twelve can be edited" {

@@ -7,7 +7,7 @@ pub view Primer() {
     <h3>"One chord to a line"</h3>
     <p><code>"Fmaj7: F2 C3 A3 E4 - C5 p"</code></p>
     <p>
-      "That's a name, a colon, the parts from the bottom up, and a loudness: p, mp, mf, f or ff. "
+      "That's a name, a colon, the parts from the bottom up, and a loudness: p, mp, mf, f, ff or fff. "
       "A note is A to G, perhaps # or b, and an octave. Middle C is C4. A dash is a part that rests."
     </p>
     <p>
