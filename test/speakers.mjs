@@ -71,3 +71,22 @@ test("Listen sings its chord for two seconds, even as the page's first sound", a
   assert.equal(countKnocks(heard), 0)
   assert(secondsAtFullVoice(heard) > 1.7, `it lasted ${secondsAtFullVoice(heard)} s`)
 })
+
+test("Listen is louder at fff than at ff, and doesn't clip", async t => {
+  const tab = await openTab(t, { prepare: [tapSpeakers] })
+  await tab.click("Write your own")
+  const levels = {}
+  for (const loudness of ["ff", "fff"]) {
+    await tab.run(line => {
+      const field = document.querySelector("#chords")
+      field.value = line
+      field.dispatchEvent(new Event("input", { bubbles: true }))
+    }, `${loudness}: G2 G3 D4 B4 ${loudness}`)
+    await tab.click(`Listen to ${loudness}, line 1`)
+    const begun = await hear(tab, "the chord", sings(43, 55, 62, 71))
+    const heard = begun.all.concat((await hear(tab, "silence", isSilent)).all)
+    assert(heard.every(sample => Math.abs(sample) < 0.85))
+    levels[loudness] = Math.sqrt(heard.length) * level(heard)
+  }
+  assert(levels.fff > 1.05 * levels.ff, JSON.stringify(levels))
+})

@@ -1,8 +1,11 @@
+import ../rules/notation { read_chord }
 import ../rules/pieces { Piece }
 import ../rules/pitch { Pitch, hertz }
 import ../rules/samples { own }
 import ../rules/singer { Mood, first_strain }
 import ./listening { hiss, level, power_at, rate, record }
+
+const soft_or_loud: List<Loudness> = [:p, :ff, :fff]
 
 fn listen(edit synth: Synth, hearing: Hearing, after: F64 = 1.0, length: F64 = 0.5) -> List<F64> {
   synth.play(hearing)
@@ -13,7 +16,7 @@ fn listen(edit synth: Synth, hearing: Hearing, after: F64 = 1.0, length: F64 = 0
 test "one voice that has just tired stands out from the other eleven" {
   (seat, choir) = (each(0..12), Choir(:vault))
   var synth = Synth(rate)
-  var hearing = Hearing { ..Hearing(choir), loudness: each(Loudness.p, Loudness.ff) }
+  var hearing = Hearing { ..Hearing(choir), loudness: soft_or_loud[each(0..3)] }
   fresh = listen(edit synth, hearing, after: 2.0)
   hearing.sounds[seat] = :tone(choir.singers[seat].pitch, first_strain)
   expect hiss(listen(edit synth, hearing, after: 0.0)) > 3.0 * hiss(fresh)
@@ -170,7 +173,7 @@ test "a warning stands out when the other eleven are all spent, all breathing or
     (Mood.gasping, 34),
   )
   parts = List.filled(12, Part { mood, from })
-  expect gain_among(Member.all[each(0..12)], parts, each(Loudness.p, Loudness.ff)) > 3.0
+  expect gain_among(Member.all[each(0..12)], parts, soft_or_loud[each(0..3)]) > 3.0
 }
 
 // This is the hardest crowd that has been found.
@@ -183,7 +186,7 @@ fn hardest_crowd() -> List<Part> {
 test "a warning stands out when some are spent, and the rest have only just gasped" {
   set_time_limit(120s)
   (parts, at) = (hardest_crowd(), each(rate, 96_000.0, 192_000.0))
-  expect gain_among(Member.all[each(0..12)], parts, each(Loudness.p, Loudness.ff), at: at) > 3.0
+  expect gain_among(Member.all[each(0..12)], parts, soft_or_loud[each(0..3)], at: at) > 3.0
 }
 
 // Chords that someone might write: as high and as low as the choir goes, in unison, and in a
@@ -201,12 +204,14 @@ fn drone(notes: Str) -> Piece { own("Drone", "X: {notes} p\n".repeat(2)) }
 test "in the most extreme chords, a warning still stands out, and nothing clips" {
   set_time_limit(120s)
   (piece, member) = (drone(extremes[each(0..5)]), each(Member.abe, Member.lucia))
-  for loudness in [Loudness.p, Loudness.ff] {
+  for loudness in soft_or_loud {
     expect gain_among(member, hardest_crowd(), loudness, piece: piece) > 3.0
   }
 
   all_tiring = List.filled(12, Part { mood: :tired, from: tiring_tick })
-  expect hear_scene(scene(member, all_tiring, :ff, piece: piece)).1 < 0.85
+  for loudness in [Loudness.ff, Loudness.fff] {
+    expect hear_scene(scene(member, all_tiring, loudness, piece: piece)).1 < 0.85
+  }
 }
 
 test "whatever the choir is doing, it's as loud and as breathy at any device's rate" {
@@ -246,8 +251,7 @@ fn hear_scene(hearings: [Hearing]) -> (List<F64>, F32) {
 test "the chord is heard through a warning, or through twelve at once, and nothing clips" {
   set_time_limit(120s)
   parts = List.filled(12, Part { mood: :tired, from: each(10, tiring_tick) })
-  hearings =
-    scene(each(Member.abe, Member.felix, Member.lucia), parts, each(Loudness.p, Loudness.ff))
+  hearings = scene(each(Member.abe, Member.felix, Member.lucia), parts, soft_or_loud[each(0..3)])
   (warning, peak) = hear_scene(hearings)
   (fresh, _) = hear_scene(List.filled(hearings.size, hearings[0]))
   expect peak < 0.85 and level(warning) < 1.5 * level(fresh)
@@ -266,9 +270,31 @@ test "a hole opens with a knock, and its note drops out of the sound" {
   expect power_at(broken, hertz(41.0)) < power_at(whole, hertz(41.0)) / 30.0
 }
 
-test "the loudest chord has room to spare, and then dies away" {
+test "a very loud chord has room to spare, and then dies away" {
   var synth = Synth(rate)
   loud = listen(edit synth, Hearing { ..Hearing(Choir(:vault)), loudness: :ff }, length: 5.0)
   expect level(loud) > 0.08 and loud.all(sample => sample.abs() < 0.7)
   expect level(listen(edit synth, Hearing {}, after: 3.0)) < 0.0001
+}
+
+// Voices on one note beat against each other, so the level is taken over the whole two seconds.
+test "Listen is more than a decibel louder at fff than at ff, and doesn't clip" {
+  set_time_limit(120s)
+  notes = (["G2 G3 D4 B4"] + extremes)[each(0..6)]
+  hearings = ["ff", "fff"].map(loudness => Hearing.fresh(read_chord("G: {notes} {loudness}")))
+  levels = hearings.map(hearing => {
+    var synth = Synth(rate)
+    level(listen(edit synth, hearing, after: 0.0, length: 2.0))
+  })
+
+  expect levels[1] > 1.125 * levels[0]
+  expect hear_scene(List.filled(40, hearings[1])).1 < 0.85
+}
+
+// These were measured before there was an fff.
+test "p to ff are as loud as they always were" {
+  index = each(0..5)
+  var synth = Synth(rate)
+  heard = listen(edit synth, Hearing { ..Hearing(Choir(:vault)), loudness: Loudness.all[index] })
+  expect level(heard).is_near([0.076034, 0.085982, 0.093840, 0.104328, 0.115427][index], 1.0e-5)
 }

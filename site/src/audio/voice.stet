@@ -73,7 +73,7 @@ fn Voice.glide(edit self, elapsed: F64, loudness: Loudness, balance: Balance) {
   @clock += elapsed
   @age += elapsed
   @falter_age += elapsed
-  @force = ease(@force, F64(Int(loudness)) / F64(Int(Loudness.ff)), elapsed, 0.6)
+  @force = ease(@force, force_of(loudness), elapsed, 0.6)
   @air = ease(@air, balance.mix(@airflow()), elapsed, 0.02)
   if @sound is some(:tone(pitch, strain)) {
     @pitch = ease(@pitch, F64(pitch), elapsed, 0.05 + 0.04 * @quirk())
@@ -83,6 +83,11 @@ fn Voice.glide(edit self, elapsed: F64, loudness: Loudness, balance: Balance) {
     @strain = ease(@strain, 0.0, elapsed, 0.3)
     @tone = ease(@tone, 0.0, elapsed, 0.04)
   }
+}
+
+// It rises evenly from 0 at p to 1 at ff. A climax has to stand out, so fff is two steps more.
+fn force_of(loudness: Loudness) -> F64 {
+  if loudness == :fff { 1.5 } else { F64(Int(loudness)) / F64(Int(Loudness.ff)) }
 }
 
 pub fn Voice.airflow(self) -> Airflow {
