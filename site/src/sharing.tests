@@ -1,7 +1,7 @@
 import codec
 import test_tabs { BrowserTab, css, open_tab, wait }
-import ./helpers { conduct, open_with }
-import ./rules/samples { amen }
+import ./helpers { conduct, open_with, seats }
+import ./rules/samples { amen, thunder }
 
 with test_tabs
 
@@ -113,6 +113,40 @@ test "a friend gets the piece with the link, and it's saved only once they keep 
   wait(1s)
   friend.click("Finish")
   expect cards.texts(css(".saved small")) == ["Yours · best 0:01"]
+}
+
+test "Thunder is conducted, linked and kept with its fff, and loses its best without it" {
+  set_time_limit(480s)
+  tab = open_with([("Thunder", thunder)])
+  tab.click("Begin")
+  expect seats(tab) == "G2 G2 G2 G3 G3 G3 D4 D4 D4 B4 B4 B4"
+  wait(1s)
+  for other in ["full", "loud", "very loud", "very loud"] {
+    for word in ["thunderous", other] {
+      expect tab.texts(css("#loudness")) == [word]
+      wait(10s)
+    }
+  }
+
+  wait(20s)
+  expect tab.texts(css("hgroup > *")) == ["The chord fell apart", "Thunder, 1:37"]
+  expect tab.texts(css(".figures dd")) == ["0:26", "89%", "6", "85"]
+  expect tab.texts(css("tbody tr:has(button)"))[0] == "0:26 B4 0.7 s Lucia gasped"
+  (as_sung, address) = (verdict(tab), copy_fragment(tab))
+  tab.click("Pieces")
+  expect tab.texts(css(".saved small")) == ["Yours · best 0:26"]
+  tab.reload()
+  expect tab.texts(css(".saved small")) == ["Yours · best 0:26"]
+
+  tab.click(css("#saved-1"))
+  revise(tab, "Thunder", thunder.replace("fff", "ff"))
+  expect tab.texts(css(".saved small")) == ["Yours"]
+  tab.click("Hear your last")
+  expect verdict(tab) == as_sung
+  friend = open_tab("/{address}", browser: "friend")
+  expect verdict(friend) == as_sung
+  for button in ["Keep this piece", "Pieces", "Edit Thunder"] { friend.click(button) }
+  expect friend.value("Chords") == thunder
 }
 
 fn link_to(title: Str, chords: Str) -> Text { "#begin-own{codec.hex("{title}\n{chords}")}-20-end" }

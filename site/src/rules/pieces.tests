@@ -55,6 +55,11 @@ test "a note that one part hands to another is open only once" {
   expect own("Relay", "C: C3 - E4 p\nC: C3 E4 G4 p").open_notes(199) == [48, 64]
 }
 
+test "a piece with no fff never gets louder than ff" {
+  piece = own("Rumble", thunder.replace("fff", "ff").replace("mf", "ff"))
+  expect piece.loudness_at(200 * each(0..360)).word == "very loud"
+}
+
 test "a chord that's written fff is so in every round, and the others stop at ff" {
   piece = own("Thunder", thunder)
   expect List.filled_by(8, index => piece.loudness_at(200 * index))

@@ -126,6 +126,23 @@ test "a good chord is sung for two seconds while another is bad, and nothing is 
   expect ["pieces", "bests", "latest"].map(key => tab.stored(:local, key)) == before
 }
 
+test "a chord is fff for the two seconds of Listen, in a performance and in its replay" {
+  set_time_limit(120s)
+  tab = open_with([("Thunder", thunder)])
+  for button in ["Edit Thunder", "Listen to G, line 1"] { tab.click(button) }
+  wait(1.95s)
+  sounds = [43, 55, 62, 71].flat_map(pitch => List.filled(3, Sound.tone(pitch, 0)))
+  expect heard() == Hearing { sounds, loudness: :fff }
+  wait(0.1s)
+  expect heard() == Hearing {}
+  for (stop, start) in [("Cancel", "Begin"), ("Finish", "Hear it again")] {
+    for button in [stop, start] { tab.click(button) }
+    wait(0.6s)
+    expect heard() == Hearing { sounds, loudness: :fff }
+    wait(0.6s)
+  }
+}
+
 test "a second Listen takes over for two seconds of its own, and a performance takes over at once" {
   tab = open_with([("Amen", amen)])
   for button in ["Edit Amen", "Listen to G/D, line 2"] { tab.click(button) }

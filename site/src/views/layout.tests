@@ -5,7 +5,7 @@ import ../rules/coach { advise }
 import ../rules/link
 import ../rules/pieces { Piece }
 import ../rules/recording { Recording }
-import ../rules/samples { own, thirteenth }
+import ../rules/samples { own, thirteenth, thunder }
 
 with test_tabs
 
@@ -156,6 +156,24 @@ test "in a piece of sixteen long names, the singers, the hint and the present ch
     expect needs.size == 15 and needs.filter(box => not is_inside(box, screen)) == []
     expect tab.texts(css("li[aria-current]")) == [name]
     expect not tab.overflows_horizontally(css("html, ol, li[aria-current]"))
+  }
+}
+
+test "thunderous can be read in full and covers nothing, beside the shortest name or the widest" {
+  set_time_limit(240s)
+  tab = open_with([("Thunder", each("{thunder}", widest.replace("ff", "fff").repeat(16)))])
+  tab.click("Begin")
+  for (width, height) in [(1280, 800), (390, 800), (844, 390), (568, 320), (320, 568)] {
+    tab.resize(width, height)
+    screen = BoundingBox { x: 0.0, y: 0.0, width: F64(width), height: F64(height) }
+    needs = tab.bounding_boxes(
+      css("header > *, li[aria-current], #loudness i, #unbroken, #grace, .stage, #hint")
+    )
+    singers = tab.bounding_boxes(css(".singer"))
+    expect tab.texts(css("#loudness")) == ["thunderous"] and singers.size == 12
+    expect (needs + singers).filter(box => not is_inside(box, screen)) == []
+    expect needs.filter(box => needs.count(other => other.overlaps(box)) > 1) == []
+    expect not tab.overflows_horizontally(css("html, ol, li[aria-current], #loudness"))
   }
 }
 
