@@ -20,6 +20,12 @@ pub type Choir {
 }
   claim @singers.size == 12
   claim every seat in 0..12 { Int(@singers[seat].member) == seat }
+  // However they're conducted, everyone has time to give their warning when fff comes.
+  claim every singer in @singers { singer.is_ready_for_fff(@piece.ticks_before_fff(@tick)) }
+  // In a piece with no fff, a voice tires on its last quarter of air, and no sooner.
+  claim (any chord in @piece.chords() { chord.loudness == :fff }) or every singer in @singers {
+    singer.is_tired() == (singer.is_singing() and singer.air <= 30_000)
+  }
   // Whatever cues and changes come meanwhile, nobody comes back early, late or short of air.
   claim every method {
     every member: Member { keeps_to_time(old self, self, member) }
@@ -140,7 +146,7 @@ pub fn Choir.next_note(self, member: Member, from: Pitch) -> Pitch {
 
 // The notes of the next chord that nobody will have, unless someone crosses first.
 pub fn Choir.unclaimed_notes(self) -> List<Pitch> {
-  claimed = @singers.map(singer => @next_note(singer.member, singer.pitch))
+  claimed = @next_notes()
   @next_chord().notes().filter(pitch => not claimed.has(pitch))
 }
 
@@ -188,6 +194,13 @@ pub fn Choir.follow(edit self, cue: Cue) -> Bool {
   }
 }
 
+// A voice tires on its last quarter of air, or its last 35% if fff is near, and then stays so for
+// as long as it sings.
+spec fn tires_in_time(before: Singer, after: Singer, is_fff_near: Bool) -> Bool {
+  is_low = after.air <= if is_fff_near { 42_000 } else { 30_000 }
+  after.is_tired() == (after.is_singing() and (before.is_tired() or is_low))
+}
+
 // Lets one tick pass.
 pub fn Choir.advance(edit self) {
   claim @tick == old @tick + 1 and @piece == old @piece
@@ -215,6 +228,10 @@ pub fn Choir.advance(edit self) {
     }
   }
 
+  claim every seat, before in old @singers {
+    tires_in_time(before, @singers[seat], @piece.ticks_before_fff(@tick) <= 60)
+  }
+
   // A warning grows only by a tick that was sung tired.
   claim every seat, before in old @singers {
     @singers[seat].warned_ticks <= if before.is_tired() { before.warned_ticks + 1 } else { 0 }
@@ -227,20 +244,36 @@ pub fn Choir.advance(edit self) {
     }
   }
 
-  loudness = @loudness()
-  for edit singer in @singers { singer.advance(loudness) }
-  if (@tick + 1) % chord_ticks == 0 { @change_notes() }
-  @tick += 1
-  if @piece.is_fff_near(@tick) {
-    for edit singer in @singers { singer.brace_for_fff() }
+  (loudness, is_fff_near) = (@loudness(), @piece.is_fff_near(@tick + 1))
+  changed = if (@tick + 1) % chord_ticks == 0 { some(@next_notes()) } else { none }
+  for seat, edit singer in @singers {
+    invariant every done in 0..seat {
+      tires_in_time((old @singers)[done], @singers[done], is_fff_near)
+    }
+
+    invariant every done in 0..seat {
+      match (old @singers)[done].activity {
+        :singing => @singers[done].activity is :singing | :gasping(80)
+        :breathing(1) => @singers[done].activity == :singing and @singers[done].air == full_air
+        :gasping(1) => @singers[done].activity == :singing and @singers[done].air == full_air / 2
+        :breathing(left) => @singers[done].activity == :breathing(left - 1)
+        :gasping(left) => @singers[done].activity == :gasping(left - 1)
+      }
+    }
+
+    singer.advance(loudness)
+    if changed is some(notes) { _ = singer.cross_to(notes[seat]) }
+    if is_fff_near { singer.brace_for_fff() }
   }
+
+  @tick += 1
 }
 
-fn Choir.change_notes(edit self) {
-  claim every seat, before in old @singers {
-    is_next_note(@piece, @tick, before.member, before.pitch, @singers[seat].pitch)
+fn Choir.next_notes(self) -> List<Pitch> {
+  claim result.size == 12 and every seat, singer in @singers {
+    singer.member.can_reach(result[seat])
+      and is_next_note(@piece, @tick, singer.member, singer.pitch, result[seat])
   }
 
-  notes = @singers.map(singer => @next_note(singer.member, singer.pitch))
-  for seat, edit singer in @singers { _ = singer.cross_to(notes[seat]) }
+  @singers.map(singer => @next_note(singer.member, singer.pitch))
 }

@@ -99,15 +99,27 @@ pub fn Piece.chord_after(self, tick: Size) -> read Chord { @chord_at(tick + chor
 
 // Each round is a step louder than the last, up to ff.
 pub fn Piece.loudness_at(self, tick: Size) -> Loudness {
-  claim (result == :fff) == (@chords()[tick / 200 % @chords().size].loudness == :fff)
+  spec marked = @chords()[tick / 200 % @chords().size].loudness
+  claim (result == :fff) == (marked == :fff)
+  claim marked == :fff or Int(result) == min(Int(marked) + tick / (200 * @chords().size), 4)
 
   written = @chord_at(tick).loudness
   if written == :fff { return :fff }
   Loudness.all[min(Int(written) + tick / @round_ticks(), Int(Loudness.ff))]
 }
 
+// It's at least this long until fff is sung. Looking one chord ahead is enough for a warning.
+pub spec fn Piece.ticks_before_fff(self, tick: Size) -> Int {
+  if @chord_at(tick).loudness == :fff { return 0 }
+  200
+    - tick % 200
+    + if @chords()[(tick / 200 + 1) % @chords().size].loudness == :fff { 0 } else { 200 }
+}
+
 // Whether it's fff now, or will be within the time that a warning takes.
 pub fn Piece.is_fff_near(self, tick: Size) -> Bool {
+  claim result == (@ticks_before_fff(tick) <= 60)
+
   @chord_at(tick).loudness == :fff
     or (ticks_until_change(tick) <= shortest_warning and @chord_after(tick).loudness == :fff)
 }

@@ -65,7 +65,9 @@ pub type Singer {
   claim if @tired_early { @activity == :singing and @air <= early_tired_air }
   claim if not @is_tired() { @warned_ticks == 0 }
   // Up to ff, the last quarter of the air can't be spent faster than the warning is given.
-  claim if @activity == :singing { @air + (@warned_ticks + 1) * fastest_ff_drain > tired_air }
+  claim if @activity == :singing and @warned_ticks < shortest_warning {
+    @air + (@warned_ticks + 1) * fastest_ff_drain > tired_air
+  }
 
 pub fn Singer.new(member: Member, pitch: Pitch) -> Singer {
   require member.can_reach(pitch)
@@ -207,6 +209,7 @@ pub fn Singer.advance(edit self, loudness: Loudness) {
 
 fn Singer.spend_air(edit self, loudness: Loudness) {
   require @is_singing()
+  proved require loudness != :fff or @is_ready_for_fff(0)
 
   air_left = @air - @drain(loudness)
   if air_left <= 0 {
