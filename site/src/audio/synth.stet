@@ -95,7 +95,25 @@ pub fn Synth.play(edit self, hearing: Hearing) {
     }
   }
 
+  prove every choir: Choir {
+    if hearing.is_of(choir) {
+      every seat, singer in choir.singers {
+        if singer.is_tired() and singer.warned_ticks < 10 {
+          hearing.sounds[seat].mood() == :tired and not hearing.faltered.has(Member.all[seat])
+        }
+      }
+    }
+  }
+
   for seat, edit voice in @voices {
+    invariant every done in 0..seat {
+      if hearing.sounds.get(done)?.mood() == some(:tired)
+          and not hearing.faltered.has(Member.all[done])
+          and not (old @voices)[done].is_strained() {
+        @voices[done].falter_age == 0.0
+      }
+    }
+
     voice.make(hearing.sounds.get(seat), has_faltered: hearing.faltered.has(Member.all[seat]))
   }
 

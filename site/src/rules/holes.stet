@@ -41,7 +41,9 @@ pub fn mark_holes(edit holes: List<Hole>, choir: Choir, uncued: [Singer]) {
   }
 
   missing = choir.missing_notes()
+  prove choir.is_whole() or not missing.is_empty()
   for done, note in missing {
+    invariant done == 0 or not holes.is_empty()
     invariant every hole in holes { hole.to <= choir.tick or missing[..done].has(hole.pitch) }
     invariant every pitch: Pitch, tick: Int {
       is_marked(holes, pitch, tick)

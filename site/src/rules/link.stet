@@ -217,5 +217,8 @@ pub fn comes_back_from_its_link(piece: Piece, steps: [Cue?]) -> Bool {
     if step is some(cue) { _ = sent.give(cue) } else { sent.advance() }
   }
 
-  if 0 < sent.length() <= 72_000 { read(write(sent)) == some(sent) } else { true }
+  if not (0 < sent.length() <= 72_000) { return true }
+  text = write(sent)
+  prove script_in(text) is some(script) and is_link_to(script, sent)
+  read(text) == some(sent)
 }
