@@ -61,8 +61,10 @@ These hold in every piece, whoever wrote it.
 - **Every performance begins whole.** That its seating is the most even is only tested.
 - **Nobody sings outside their range, or while breathing in.** That's about the note that the rules give the synthesizer. The voice itself adds vibrato, sags when it's tired, and takes a moment to fade.
 - **A chord is whole exactly when every required note has someone singing it.** A singer who stands on a note and breathes doesn't count. A tired one does.
-- **A singer gasps exactly when their air runs out, and only after sounding tired for the three seconds before.** No cue or change of chord can cut that short. The seconds are the music's, which stop in a pause.
-- **Higher and louder notes take more air.** Height is judged within each singer's own range.
+- **A singer gasps exactly when their air runs out, and only after sounding tired for the three seconds before.** No cue or change of chord can cut that short, even a change to fff. The seconds are the music's, which stop in a pause.
+- **A voice tires on its last quarter of air, or its last 35% during fff and the three seconds before,** and stays tired for as long as it sings. In a piece with no fff, it's always the quarter.
+- **The choir sings fff exactly where it's written,** in every round. Any other chord is a step louder each round, up to ff.
+- **Higher and louder notes take more air.** Height is judged within each singer's own range. A note at fff takes 1.4 times what it takes at ff.
 - **The choir follows every valid cue, and no other.** Anyone who's singing may breathe, and anyone may cross to another note in their range that's in the chord, or enters within six seconds. That singer does as they're told, and nobody else changes.
 - **A breath ends after two seconds with full air, and a gasp after four with half,** whatever cues and changes come meanwhile.
 - **Singers keep their notes until a cue or a change of chord.** At a change each follows their part, or else takes the nearest note of the new chord that they can reach, or the lower of two.
@@ -77,8 +79,8 @@ These hold in every piece, whoever wrote it.
 Where the proofs stop:
 
 - They cover calls that return, and don't rule out a panic.
-- They take the music as given. The singers' ranges, the chord and loudness of each moment, and when the chord falls apart could all be changed with every claim still true, so only tests keep those.
-- A warning is proved to come early enough, and a knock to come in turn. That the one isn't too early, or the other too late, is only tested.
+- They take the music as given. The singers' ranges, the three pieces' chords, the air that each loudness up to ff takes, and when the chord falls apart could all be changed with every claim still true, so only tests keep those.
+- A knock is proved to come in turn. That it isn't too late is only tested.
 - The last two end at what's handed to the speakers, and start again at what the synthesizer receives. The way between, in audio/speakers.stet, is only tested, and so is every sample.
 - They cover each step of session.stet, such as a tick or a jump. That the clock and the controls take the right step at the right time is only tested. Those proofs also rely on Stet's experimental model of a page.
 
@@ -88,11 +90,12 @@ Where the proofs stop:
 - **That nothing you edit or delete changes a link or your last performance.** Each holds its piece's whole text, and is read without looking at the saved pieces.
 - The limits on titles, names, parts and saved pieces, how notes are spelled, that "Listen" lasts two seconds, and "Keep this piece".
 - **That the warning can be heard.** Tests measure the samples. As a singer tires, their voice falters with a rush of air, and stays at least a fifth of a semitone flat.
-  - The measure is hiss, which is the power from 4 to 6 kHz. Over the next half second, the whole choir's hiss is more than three times what it would have been had that singer stayed fresh. That's so however many others are tired, breathing or gasping, soft or very loud, on devices from 44.1 to 192 kHz. It's also tried in the highest and lowest chords, a unison and a cluster.
+  - The measure is hiss, which is the power from 4 to 6 kHz. Over the next half second, the whole choir's hiss is more than three times what it would have been had that singer stayed fresh. That's so however many others are tired, breathing or gasping, soft, very loud or thunderous, on devices from 44.1 to 192 kHz. It's also tried in the highest and lowest chords, a unison and a cluster.
   - Its limit is that singers who tire within half a second of each other give one warning. They triple the hiss together, and not each alone.
   - To leave room for it, the choir's tired voices are together no breathier than two spent ones, and its gasps no louder than one at its height. The chord is heard through a warning, and nothing clips. A breath has no note in it.
+- **That fff sounds louder than ff, and doesn't clip.** It's twice as far above ff as ff is above f, which is about one and a half decibels. A test keeps the levels of the other five as they were before it.
 - **That the knocks match the list of holes.** Tests conduct, pause, replay and scrub the page, and time the knocks in the samples. A knock that can't be sounded within half a second is dropped, so sound that comes late brings no old ones (test/late-sound.mjs).
-- **That the sound reaches the speakers.** test/speakers.mjs records the built page's output in Chromium. It finds the chord in both channels, a warning, a hole with one knock, silence in a pause, sound again after the browser has suspended it, and the chord of "Listen".
+- **That the sound reaches the speakers.** test/speakers.mjs records the built page's output in Chromium. It finds the chord in both channels, a warning, a hole with one knock, silence in a pause, sound again after the browser has suspended it, and the chord of "Listen", which is louder at fff.
 - **That a browser with no sound gets a notice,** and can still be conducted. test/no-sound.mjs tries five ways to refuse, and four to stay silent with no error. The notice comes if there's no sound within two seconds of asking, and the choir pauses if the browser stops it later. If the browser only refused to open or start its audio, it's asked again when you resume, and the notice goes if it agrees.
 - That a hole is blamed on the right singer, and the count of gasps. Of those who had its note, after any change of chord, that's the last to fall silent or leave.
 - That a link is copied and opened, and that one which is cut short is refused. An older link, without "begin" and "end", can't show that it was cut, and no link shows a changed digit that still makes sense.
@@ -100,7 +103,7 @@ Where the proofs stop:
 - That old links keep their meaning. They hold cues and not sound, so changing a piece or the rates of breathing would alter or break them. A test keeps one for each of the three.
 - That a round of each of the three can be held with no hole and no gasp, at one cue in three quarters of a second.
 - What the page draws, the figures that it shows, and the pointer, touch and keys.
-- That all twelve singers and the hint are in view while you conduct, on screens down to 568 by 320, and that no string's name covers another's. On a short screen, strings a semitone apart are about five pixels apart, so a tap that slides as far counts as a drag. The owner accepts that.
+- That all twelve singers and the hint are in view while you conduct, on screens down to 568 by 320, that "thunderous" can be read in full, and that no string's name covers another's. On a short screen, strings a semitone apart are about five pixels apart, so a tap that slides as far counts as a drag. The owner accepts that.
 - That a review's times, causes and headings can be read in full, on screens from 320 wide. The timeline names each chord, or past two rounds, each round. Where those won't fit, it gives times or every few rounds, and a last stretch that's too short has no heading.
 
 Nobody has listened to it yet, and no test can say that a warning sounds like a breath.
