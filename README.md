@@ -55,34 +55,35 @@ These were left open, and have been decided:
 
 ### Proved
 
-These hold in every piece, whoever wrote it.
+These hold in every piece, whoever wrote it. A tick is a twentieth of a second of music, which stops in a pause. A cue is a breath that you grant, or a move to another note.
 
-- **A chord whose notes rise is accepted exactly when these twelve can sing it whole.** That's when there's some way to give each a note in their range, with no note left over. No chord can be made in any other way, whether it's typed, saved or linked. Reading the notes from the text, and the words of the reason, are only tested.
+- **A chord is accepted exactly when its notes rise and these twelve can sing it whole,** within the limits on names and parts above. They can if there's some way to give each a note in their range, with no note left over. That holds whether it's typed, saved or linked. Reading the notes from the text, and the words of the reason, are only tested.
 - **Every performance begins whole.** That its seating is the most even is only tested.
 - **Nobody sings outside their range, or while breathing in.** That's about the note that the rules give the synthesizer. The voice itself adds vibrato, sags when it's tired, and takes a moment to fade.
 - **A chord is whole exactly when every required note has someone singing it.** A singer who stands on a note and breathes doesn't count. A tired one does.
-- **A singer gasps exactly when their air runs out, and only after sounding tired for the three seconds before.** No cue or change of chord can cut that short, even a change to fff. The seconds are the music's, which stop in a pause.
+- **A singer gasps exactly when their air runs out, and only after being tired for the three seconds before.** No cue or change of chord can cut that short, even a change to fff. That you can hear the tiredness is only tested.
 - **A voice tires on its last quarter of air, or its last 35% during fff and the three seconds before,** and stays tired for as long as it sings. In a piece with no fff, it's always the quarter.
-- **The choir sings fff exactly where it's written,** in every round. Any other chord is a step louder each round, up to ff.
+- **A chord is fff exactly where it's written so,** in every round. Any other chord is a step louder each round, up to ff. That the choir sings at this loudness is only tested.
 - **Higher and louder notes take more air.** Height is judged within each singer's own range. A note at fff takes 1.4 times what it takes at ff.
-- **The choir follows every valid cue, and no other.** Anyone who's singing may breathe, and anyone may cross to another note in their range that's in the chord, or enters within six seconds. That singer does as they're told, and nobody else changes.
+- **The choir follows every valid cue, and no other.** Anyone who's singing may breathe. Anyone may cross to another note in their range, if it's in the chord or on a dashed string. That singer does as they're told, and nobody else changes.
 - **A breath ends after two seconds with full air, and a gasp after four with half,** whatever cues and changes come meanwhile.
-- **Singers keep their notes until a cue or a change of chord.** At a change each follows their part, or else takes the nearest note of the new chord that they can reach, or the lower of two.
-- **The recording marks every note that was missing at every tick, and no others.** Each hole is listed once and in one piece. Each tick is rightly added to the broken time, the unbroken time and the longest unbroken time, and a performance is 100% whole exactly when it has no holes.
+- **Singers keep their notes until a cue or a change of chord.** At a change each aims for their part's next note, or for their own if the part rests. They take the nearest note of the new chord that they can reach, or the lower of two. Looking up a part's next note, for this and for a dashed string, is only tested.
+- **The recording marks every note that was missing at every tick, and no others.** Each hole is listed once and in one piece. Each tick is rightly added to the broken time, the unbroken time and the longest unbroken time. A performance is 100% whole exactly when it has no holes, and any lower percentage is only tested.
 - **A replay has the choir that sang, at every tick,** wherever it's started from.
 - **A link gives back the whole recording,** with its piece, holes and figures, for any performance of up to an hour. That's from the recording to the link's text and back, in one version of the page.
 - **Whatever is read from a link could have been conducted,** even if the link was written by hand.
-- **Saving, editing or deleting one piece changes no other.** A best survives just those edits that leave every chord's pitches, rests and loudness alone, and is beaten only by a performance of that same music. That's about the list of pieces, and not the browser's storing of it. The page deletes one only after a yes.
-- **The synthesizer is given the choir that's singing or being replayed, or the chord that "Listen" asks for, and otherwise silence.** That chord is whole, in range and without strain. Each voice holds its own singer's sound. A singer who tired less than half a second ago begins their warning, unless their voice was sounding tired already, and no frame of the screen is allowed to take up half a second of music.
-- **A knock comes due exactly when a listed hole opens.** Recording a tick adds one just if the list grows. A replay moves one tick at a time, and adds one just as it reaches, starts at or jumps to a hole's first tick. Nothing else adds any, and the synthesizer begins those that it's owed in turn, and no others.
+- **Saving, editing or deleting one of your pieces changes no other,** and the page deletes one only after a yes. That it saves the chords that you typed, deletes the piece that you chose, and stores the list in the browser is only tested.
+- **The best of one of your pieces survives just those edits that leave every chord's pitches, rests and loudness alone.** Only a longer time in that same music replaces it. That this is your own longest unbroken time, and not a friend's or the demonstration's, is only tested. So are the bests of the three built-in pieces.
+- **The synthesizer is given the choir that's singing or being replayed, or the chord of "Listen", and otherwise silence.** The chord of "Listen" is whole, in range and has no tired voice. Each voice is given its own singer's note and state.
+- **A voice begins its warning when its singer tires,** if the synthesizer is told within half a second and the voice wasn't sounding tired already. However slow the screen is, the music moves on by less than that in one frame.
+- **A knock comes due exactly when a listed hole opens,** while you conduct or as a replay reaches, starts at or jumps to its first tick. Holes that open together share one. The synthesizer begins each knock that it's given, in turn, and no others. That a knock isn't too late is only tested.
 
 Where the proofs stop:
 
 - They cover calls that return, and don't rule out a panic.
-- They take the music as given. The singers' ranges, the three pieces' chords, the air that each loudness up to ff takes, and when the chord falls apart could all be changed with every claim still true, so only tests keep those.
-- A knock is proved to come in turn. That it isn't too late is only tested.
-- The last two end at what's handed to the speakers, and start again at what the synthesizer receives. The way between, in audio/speakers.stet, is only tested, and so is every sample.
-- They cover each step of session.stet, such as a tick or a jump. That the clock and the controls take the right step at the right time is only tested. Those proofs also rely on Stet's experimental model of a page.
+- They take the music as given. Only tests keep the singers' ranges, the three pieces' chords, the air that each loudness up to ff takes, and when the chord falls apart.
+- Nothing is proved of the sound itself, such as its pitch or how loud it is, or of its way from the page to the synthesizer (audio/speakers.stet).
+- They cover each step, such as a cue, a tick or a jump. That a click, a drag or a key gives the step that you meant, and that the clock keeps time, are only tested. The proofs in app.stet and session.stet also rely on Stet's experimental model of a page.
 
 ### Only tested
 
