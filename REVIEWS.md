@@ -41,3 +41,35 @@ All of it was on the built page in Chromium, but for the warnings. Nobody listen
 - A link cut at every character, links with absurd numbers, one opened twice or in the middle of a performance or an edit, and Back.
 - A reload and a closed tab while conducting, editing and deleting from a second tab, a thirteenth piece, a saved piece altered by hand, and storage that's full or blocked.
 - Odd text in the editor, a paste of 5,000 lines, the keys, and the widest names on three phone sizes.
+
+## 2027-01-08, a second look, at a2297f2
+
+This looked where the review above didn't. It found one small bug, and none in the brief's rules. The code hasn't changed, so the two bugs above are still open.
+
+### Bugs
+
+**1. On a short screen, "How to conduct" opens at its end.**
+
+- Input: open the page at 844 by 390, and tap "How to conduct".
+- Right answer: it opens at its heading. Its first paragraphs are the ones that give the aim, the click and the drag, and it's written to be read from the top.
+- What it did: it opened scrolled to the bottom, by 336 of its 686 pixels. The first line in view is "Watch the strings' ends", which looks like the beginning, and only the scroll bar shows that there's more. The heading, "Keep a voice on every string", "Click a singer" and "Listen for a breathy, flat voice" are all out of sight. It also opens at its end at 568 by 320, 320 by 568, 360 by 640, 375 by 667 and 390 by 664. At 390 by 800 and 1280 by 800 it all fits.
+
+### For the owner to decide
+
+- **Should unsaved chords outlast a reload?** Type in "Write your own", or add a chord in "Edit", and reload. The text is gone, and nothing asks first. A performance does outlast a reload.
+- **Should the sound be tried again if it fails to load?** The synthesizer's script isn't fetched until the first sound. I failed that one request at "Begin", as a dropped connection would, and then let the server answer again. The choir stayed silent through "Carry on" and "Conduct again", so no warning could be heard. A reload cured it, but the notice blames the browser and https, and doesn't suggest one.
+- **Is one warning enough for several singers?** README.md names this limit, and it's common. In Evensong left untouched, seven of the twelve first tire in three groups. Felix, Ines and Boris tire within a tenth of a second at 0:28, so they share one rush of air, and all gasp at 0:36. Someone who plays by ear may grant just one breath.
+- **Should "Keep this piece" keep the time that you've just made in it?** Open a link to Thunder, press "Conduct it yourself", finish at 0:25 unbroken, and press "Keep this piece". Its card has no best, though "Hear your last" still shows the 0:25. README.md allows this.
+- **Should a sideways drag be a breath?** Drag Hana 120 pixels toward her neighbors, and let go. She breathes, by mouse or by touch. A drag up or down that ends on her own string does nothing.
+- **Should larger text be catered for?** At 390 by 800 with the browser's font set to 24 pixels, a chord named "Gm13(no b13)" is drawn one letter to a line. The stage loses half its height, and its top jumps 246 pixels at the next change. With "Fmaj7" it jumps 61.
+
+### What was tried, and held
+
+The hints and shared warnings were tried on the rules alone, and the rest on the built page in Chromium. Touch was emulated, and nobody listened.
+
+- The hints, in the three pieces and three with fff, taken at 50 paces each. "Can be spared" never broke a chord that would have stayed whole through that breath.
+- "Listen" at ff and then fff, with four seconds of silence between, 38 times on each of three chords. Weighted for the ear (dBA), fff was the louder in 113 of the 114. Voices beat, so the gap ran from -0.5 to 3.2 dB, and the one loss was on C3 G4.
+- Drags across a change of chord, out of the window, and cut short by Escape, a pause, a turned phone or the chord falling apart. Also two drags in quick succession, a long press, quick taps on neighbors, and a click as its singer changes note.
+- The keys with Caps Lock, after using the Hints switch or the timeline, behind the help, and in the editor.
+- A list of 150 holes, the button of a hole at the very first tick, a better best stored meanwhile, and leaving the page and coming back.
+- The replay of an hour-long link, which kept time with the processor slowed four times.
