@@ -1,6 +1,6 @@
 import test_tabs { BrowserTab, css, open_tab, wait }
 import ../helpers { conduct, open_with, singer }
-import ../rules/samples { thirteenth }
+import ../rules/samples { close, thirteenth }
 
 with test_tabs
 
@@ -110,6 +110,68 @@ test "a singer can be dragged to a string that's a semitone away" {
   tab.resize(width, height)
   slide(tab, :emil, -tab.bounding_box(css("#risers")).height / 41.0)
   expect tab.name_of(singer(:emil)) == "Emil, B♭3, easy"
+}
+
+fn conduct_close(width: Int, height: Int) -> BrowserTab {
+  tab = open_with([("Close", close.repeat(2))])
+  tab.click("Begin")
+  tab.resize(width, height)
+  tab
+}
+
+type Hand = mouse | finger
+
+// Presses a singer, and moves through points that are so many pixels to the right and down.
+fn Hand.hold(self, tab: BrowserTab, member: Member, path: [(F64, F64)]) {
+  (risers, (x, y)) = (css("#risers"), above(tab, member, 0.0))
+  if self == :mouse {
+    tab.point_at(risers, x, y)
+    tab.pointer_down()
+    for (right, down) in path { tab.point_at(risers, x + right, y + down) }
+  } else {
+    tab.finger_down(risers, x, y)
+    for (right, down) in path { tab.finger_move(risers, x + right, y + down) }
+  }
+}
+
+fn Hand.let_go(self, tab: BrowserTab) {
+  if self == :mouse { tab.pointer_up() } else { tab.finger_up() }
+}
+
+// The note that the white marker lies on, if there is one.
+fn marked(tab: BrowserTab) -> Text? {
+  if tab.count(css(".target")) == 0 { return none }
+  top = try tab.attribute(css(".target"), "style")
+  tab.texts(css(".string[style='{top}'] .note")).first()
+}
+
+test "a short drag crosses to the marked string, and a slide leaves the marker and breathes" {
+  set_time_limit(120s)
+  (width, height, pixels, note, mood) = each(
+    (1920, 1080, 5.0, "B3", "breathing"),
+    (1920, 1080, 9.0, "B3", "breathing"),
+    (1920, 1080, 11.0, "C4", "easy"),
+    (1920, 1080, 14.0, "C4", "easy"),
+    (1920, 1080, 19.0, "C4", "easy"),
+    (1280, 800, 7.0, "B3", "breathing"),
+    (1280, 800, 12.0, "C4", "easy"),
+  )
+  tab = conduct_close(width, height)
+  Hand.mouse.hold(tab, :emil, [(0.0, -pixels)])
+  expect marked(tab) == note
+  tab.pointer_up()
+  expect tab.name_of(singer(:emil)) == "Emil, {note}, {mood}"
+}
+
+test "a drag to the side isn't a breath, but a click that slides that way is" {
+  set_time_limit(120s)
+  (tab, hand) = (conduct(), each(Hand.mouse, Hand.finger))
+  tab.resize(1280, 800)
+  for (right, down, mood) in [(120.0, 0.0, "easy"), (6.0, 4.0, "breathing")] {
+    hand.hold(tab, :hana, [(right, down)])
+    hand.let_go(tab)
+    expect tab.name_of(singer(:hana)) == "Hana, F4, {mood}"
+  }
 }
 
 test "the keys pick, move and rest a singer" {
