@@ -32,6 +32,10 @@ pub fn Grip.target(self, choir: Choir) -> Pitch {
 // A hurried click often slides a little, and is still meant as a breath. On a short stage the next
 // string may be within a slip, and reaching it then counts as a drag.
 pub fn Grip.cue(self, choir: Choir) -> Cue {
+  // A breath leaves the marker on their own string, and any other drop takes them to it.
+  claim result == :cross(@member, @target(choir))
+    or (result == :breathe(@member) and @target(choir) == choir.singer(@member).pitch)
+
   target = @target(choir)
   is_slip = @furthest_pixels <= longest_slip and target == choir.singer(@member).pitch
   if @has_strayed and not is_slip { :cross(@member, target) } else { :breathe(@member) }

@@ -1,5 +1,6 @@
+import random
 import test_tabs { BrowserTab, css, open_tab, wait }
-import ../helpers { conduct, open_with, singer }
+import ../helpers { conduct, open_with, seats, singer }
 import ../rules/samples { close, thirteenth }
 
 with test_tabs
@@ -171,6 +172,40 @@ test "a drag to the side isn't a breath, but a click that slides that way is" {
     hand.hold(tab, :hana, [(right, down)])
     hand.let_go(tab)
     expect tab.name_of(singer(:hana)) == "Hana, F4, {mood}"
+  }
+}
+
+table Screen     | width: Int | height: Int {
+  monitor        | 1920       | 1080
+  laptop         | 1280       | 800
+  phone          | 390        | 800
+  sideways_phone | 844        | 390
+}
+
+test "wherever a hand goes, its singer ends on the marked string, and only a click breathes" (
+  hand: Hand,
+  screen: Screen,
+  seed: u16,
+) {
+  set_time_limit(240s)
+  tab = conduct_close(screen.width, screen.height)
+  var dice = random.new(seed)
+  for seat, member in Member.all {
+    reach = [2, 10, 20, 30][seat % 4]
+    path = List.filled_by(1 + dice.below(2), _ => {
+      (F64(dice.below(4 * reach + 1) - 2 * reach), F64(dice.below(2 * reach + 1) - reach))
+    })
+
+    var notes = seats(tab).split(' ').list().map(note => "{note}")
+    own = copy notes[seat]
+    hand.hold(tab, member, path)
+    notes[seat] = marked(tab) else own
+    hand.let_go(tab)
+    expect seats(tab) == notes.join(" ")
+
+    breathes = tab.name_of(singer(member)).ends_with("breathing")
+    if notes[seat] != own or path.any(((right, _)) => right.abs() > 40.0) { expect not breathes }
+    if path.all(((right, down)) => right.hypot(down) <= 4.0) { expect breathes }
   }
 }
 
