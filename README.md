@@ -12,8 +12,10 @@ It's written in Stet, whose pages are experimental. It has been tried only in Ch
 Each string is a note of the chord. A singer's robe shows their air, and the rail behind them is their range.
 
 - **Click** a singer to grant a breath, which takes two seconds.
-- **Drag** one up or down to another string. A dashed blue string is a note that's about to enter. It can be sung for six seconds before it's required.
+- **Drag** one up or down to another string, and they go where the white marker is. A dashed blue string is a note that's about to enter. It can be sung for six seconds before it's required.
 - **With keys,** a singer's initial (A to L) grants a breath. Shift with the initial picks them, ↑ and ↓ move them, and ← and → pick a neighbor. P pauses.
+
+A click may slide ten pixels up or down, and the marker stays on the singer's own string, unless that takes it four fifths of a semitone and nearer to another. A longer slide is a breath only if it has gone less far than that and the marker hasn't moved. Nothing that has gone more than 40 pixels sideways is a breath.
 
 There are three pieces, and you can write more. Each of the three is a ring of eight chords that takes 80 seconds. Each round is a step louder, up to very loud. A performance ends when you press Finish, or when the chord has been broken for ten seconds in all. You can then hear it again, with each hole marked on a timeline, listed with its cause, and sounded as a knock. One of up to an hour can be sent to a friend as a link.
 

@@ -34,7 +34,7 @@ pub fn pick(seat: Int) {
 
 view Column(choir: Choir, member: Member, takes_cues: Bool, suggested: Cue?, on.cue: Cue) {
   var grip: Grip? = none
-  var pressed_y = 0.0
+  var pressed = dragging.Point { x: 0.0, y: 0.0 }
   var was_dragged = false
   live singer = choir.singer(member)
   live drag = dragging.drag<Member>(
@@ -46,7 +46,7 @@ view Column(choir: Choir, member: Member, takes_cues: Bool, suggested: Cue?, on.
 
   fn press(event: PointerEvent) {
     if not @drag.begin(member, event.handle, on_handle: true) { return }
-    @pressed_y = event.client_y
+    @pressed = dragging.Point { x: event.client_x, y: event.client_y }
     @was_dragged = false
   }
 
@@ -65,8 +65,8 @@ view Column(choir: Choir, member: Member, takes_cues: Bool, suggested: Cue?, on.
 
   fn follow_pointer() {
     risers = page.rect("#risers") else return
-    pixels = @pressed_y - @drag.pointer.y
-    if edit @grip is some(held) { held.pull(pixels, risers.height) }
+    (right, up) = (@drag.pointer.x - @pressed.x, @pressed.y - @drag.pointer.y)
+    if edit @grip is some(held) { held.pull(choir, right, up, risers.height) }
   }
 
   fn let_go() {

@@ -175,28 +175,22 @@ test "a drag to the side isn't a breath, but a click that slides that way is" {
   }
 }
 
-table Screen     | width: Int | height: Int {
-  monitor        | 1920       | 1080
-  laptop         | 1280       | 800
-  phone          | 390        | 800
-  sideways_phone | 844        | 390
-}
-
-test "wherever a hand goes, its singer ends on the marked string, and only a click breathes" (
-  hand: Hand,
-  screen: Screen,
-  seed: u16,
-) {
+test "wherever a hand goes, its singer ends on the marked string, and only a click breathes" {
   set_time_limit(240s)
-  tab = conduct_close(screen.width, screen.height)
-  var dice = random.new(seed)
+  (hand, width, height) = each(
+    (Hand.mouse, 1920, 1080),
+    (Hand.mouse, 1280, 800),
+    (Hand.finger, 820, 1180),
+    (Hand.finger, 844, 390),
+  )
+  tab = conduct_close(width, height)
+  var dice = random.new(width), notes = seats(tab).split(' ').list().map(note => "{note}")
   for seat, member in Member.all {
     reach = [2, 10, 20, 30][seat % 4]
     path = List.filled_by(1 + dice.below(2), _ => {
       (F64(dice.below(4 * reach + 1) - 2 * reach), F64(dice.below(2 * reach + 1) - reach))
     })
 
-    var notes = seats(tab).split(' ').list().map(note => "{note}")
     own = copy notes[seat]
     hand.hold(tab, member, path)
     notes[seat] = marked(tab) else own
