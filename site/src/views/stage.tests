@@ -1,6 +1,8 @@
+import json
 import random
 import test_tabs { BrowserTab, css, open_tab, wait }
 import ../helpers { conduct, open_with, seats, singer }
+import ../rules/link
 import ../rules/samples { close, thirteenth }
 
 with test_tabs
@@ -201,6 +203,46 @@ test "wherever a hand goes, its singer ends on the marked string, and only a cli
     if notes[seat] != own or path.any(((right, _)) => right.abs() > 40.0) { expect not breathes }
     if path.all(((right, down)) => right.hypot(down) <= 4.0) { expect breathes }
   }
+}
+
+// Puts a finger on a singer, and gives the point that it's at.
+fn touch(tab: BrowserTab, member: Member, finger: Int) -> (F64, F64) {
+  (x, y) = above(tab, member, 0.0)
+  tab.finger_down(css("#risers"), x, y, finger: finger)
+  (x, y)
+}
+
+// Finishes the performance, and gives the cues that it recorded.
+fn cues_given(tab: BrowserTab) -> List<Cue> {
+  wait(0.6s)
+  tab.click("Finish")
+  saved = json.decode<Text>(tab.stored(:local, "latest") else "")
+  (link.read(saved) else panic("it should be a link")).cues.map(entry => entry.cue)
+}
+
+test "two taps that overlap each grant a breath, whichever ends first" {
+  set_time_limit(120s)
+  (tab, order) = (conduct(), each([0, 1], [1, 0]))
+  tab.resize(844, 390)
+  members = [Member.caleb, Member.kira]
+  for index, member in members { _ = touch(tab, member, index + 1) }
+  for index in order { tab.finger_up(finger: index + 1) }
+  expect cues_given(tab) == order.map(index => Cue.breathe(members[index]))
+}
+
+test "a tap grants its breath at once while another finger drags, and the drag goes on" {
+  set_time_limit(120s)
+  tab = conduct()
+  tab.resize(844, 390)
+  (x, y) = above(tab, :caleb, 9.0)
+  _ = touch(tab, :caleb, 1)
+  tab.finger_move(css("#risers"), x, y)
+  _ = touch(tab, :kira, 2)
+  tab.finger_up(finger: 2)
+  expect tab.name_of(singer(:kira)) == "Kira, C5, breathing" and marked(tab) == "A3"
+  tab.finger_up()
+  expect tab.name_of(singer(:caleb)) == "Caleb, A3, easy"
+  expect cues_given(tab) == [:breathe(:kira), :cross(:caleb, 57)]
 }
 
 test "the keys pick, move and rest a singer" {
