@@ -15,7 +15,7 @@ Each string is a note of the chord. A singer's robe shows their air, and the rai
 - **Drag** one up or down to another string, and they go where the white marker is. A dashed blue string is a note that's about to enter. It can be sung for six seconds before it's required.
 - **With keys,** a singer's initial (A to L) grants a breath. Shift with the initial picks them, ↑ and ↓ move them, and ← and → pick a neighbor. P pauses.
 
-A click may slide ten pixels up or down, and the marker stays on the singer's own string, unless that takes it four fifths of a semitone and nearer to another. A longer slide is a breath only if it has gone less far than that and the marker hasn't moved. Nothing that has gone more than 40 pixels sideways is a breath.
+A click may slide ten pixels up or down, and the marker stays on the singer's own string, unless that takes it four fifths of a semitone and nearer to another. A longer slide is a breath only if it has gone less far than that and the marker hasn't moved. Nothing that has gone more than 40 pixels sideways is a breath. Each finger taps or drags by itself, whatever another is doing, and a touch that's interrupted does nothing.
 
 There are three pieces, and you can write more. Each of the three is a ring of eight chords that takes 80 seconds. Each round is a step louder, up to very loud. A performance ends when you press Finish, or when the chord has been broken for ten seconds in all. You can then hear it again, with each hole marked on a timeline, listed with its cause, and sounded as a knock. One of up to an hour can be sent to a friend as a link.
 
@@ -123,9 +123,9 @@ Nobody has listened to it yet, and no test can say that a warning sounds like a 
 
 Check it with `stet prove --thorough` and `stet test --thorough --scripts`. The scripts in test/ need node and Chromium, and run in real time.
 
-Of Stet's parts, it uses the look, icons, dialog, toasts, the shortcuts' listener and key caps, extra/data_table, and the dragging helper of extra/sortable. It leaves these:
+Of Stet's parts, it uses the look, icons, dialog, toasts, the shortcuts' listener and key caps, and extra/data_table. It leaves these:
 
-- extra/sortable's lists, since a singer is dropped on a pitch and not into an order.
+- extra/sortable's lists, since a singer is dropped on a pitch and not into an order. Its dragging helper follows one pointer and says nothing of a tap, which a second finger needs.
 - extra/code_view's field for the chords, since it takes the Tab key to indent, and has no place for a button on each line.
 - extra/data_table for the singers' ranges, which are twelve names with a line each.
 - The shortcuts' help sheet, which would take 25 rows for what two sentences say.

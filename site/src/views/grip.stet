@@ -38,7 +38,7 @@ fn Grip.nearest(self, choir: Choir) -> Pitch {
 
 // A hurried click often slides a little, and is still meant as a breath. On a short stage the next
 // string may be within a slip, and reaching it then counts as a drag.
-fn Grip.is_click(self, choir: Choir) -> Bool {
+pub fn Grip.is_click(self, choir: Choir) -> Bool {
   if @widest_pixels > widest_slip { return false }
   is_home = @nearest(choir) == choir.singer(@member).pitch
   if @furthest_pixels <= longest_slip {

@@ -1,6 +1,5 @@
 // The stage. Each singer stands on their note, on a rail that spans their range.
 import page
-import extra/sortable/dragging
 import ../rules/choir { Choir, Cue }
 import ../rules/members { Member }
 import ./figure { Figure }
@@ -8,6 +7,12 @@ import ./grip { Grip }
 import ./layout { depth, exact_depth }
 import ./rose { Rose }
 import ./strings { Strings }
+
+// A press has to move further than this many pixels to lift its singer.
+const least_pull = 4.0
+
+// A finger or a mouse that's down on a singer, and where it landed.
+data Press { key pointer: Int, x: F64, y: F64, grip: Grip? = none }
 
 pub view Stage(choir: Choir, takes_cues: Bool, suggested: Cue? = none, on.cue: Cue) {
   <div class="stage" class.broken={not choir.is_whole()} role="group" aria-label="The choir">
@@ -33,49 +38,48 @@ pub fn pick(seat: Int) {
 }
 
 view Column(choir: Choir, member: Member, takes_cues: Bool, suggested: Cue?, on.cue: Cue) {
-  var grip: Grip? = none
-  var pressed = dragging.Point { x: 0.0, y: 0.0 }
-  var was_dragged = false
+  var presses = List<Press>()
   live singer = choir.singer(member)
-  live drag = dragging.drag<Member>(
-    on.lift: lift(),
-    on.follow: follow_pointer(),
-    on.drop: let_go(),
-    on.cancel: @grip = none,
-  )
+  live grip = @presses.filter_map(press => press.grip).max_by(held => held.furthest_pixels)
 
   fn press(event: PointerEvent) {
-    if not @drag.begin(member, event.handle, on_handle: true) { return }
-    @pressed = dragging.Point { x: event.client_x, y: event.client_y }
-    @was_dragged = false
+    if not takes_cues or event.button != 0 { return }
+    forget(event.id)
+    @presses.push(Press { pointer: event.id, x: event.client_x, y: event.client_y })
   }
 
-  // The browser ends a drag with a click, which isn't a breath. A key's click has no count.
+  fn follow_pointer(event: PointerEvent) {
+    edit moved = @presses[@presses.find_where(press => press.pointer == event.id) else return]
+    (right, up) = (event.client_x - moved.x, moved.y - event.client_y)
+    if moved.grip is none and right.hypot(up) > least_pull {
+      pick(Int(member))
+      moved.grip = Grip(member, @singer.pitch)
+    }
+
+    if edit moved.grip is some(held) and page.rect("#risers") is some(risers) {
+      held.pull(choir, right, up, risers.height)
+    }
+  }
+
+  // A tap is heard here, since a browser sends no click while a second finger is down.
+  fn let_go(pointer: Int) {
+    ended = @presses.first_where(press => press.pointer == pointer) else return
+    cue = ended.grip?.cue(choir) else :breathe(member)
+    forget(pointer)
+
+    // Another finger's slip mustn't turn into a drag back to the note that they're leaving.
+    for edit other in @presses {
+      if other.grip is some(held) and held.is_click(choir) { other.grip = none }
+    }
+
+    on.cue(cue)
+  }
+
+  fn forget(pointer: Int) { @presses.retain(press => press.pointer != pointer) }
+
+  // Only a key's click, or a screen reader's, has no count.
   fn click(event: PointerEvent) {
-    if not @was_dragged or event.click_count == 0 { on.cue(:breathe(member)) }
-    @was_dragged = false
-  }
-
-  fn lift() {
-    pick(Int(member))
-    @was_dragged = true
-    @grip = Grip(member, @singer.pitch)
-    follow_pointer()
-  }
-
-  fn follow_pointer() {
-    risers = page.rect("#risers") else return
-    (right, up) = (@drag.pointer.x - @pressed.x, @pressed.y - @drag.pointer.y)
-    if edit @grip is some(held) { held.pull(choir, right, up, risers.height) }
-  }
-
-  fn let_go() {
-    if @grip.take() is some(held) { on.cue(held.cue(choir)) }
-  }
-
-  fn call_off_drag() {
-    @drag.stop()
-    @grip = none
+    if event.click_count == 0 { on.cue(:breathe(member)) }
   }
 
   fn step(is_up: Bool) {
@@ -85,7 +89,7 @@ view Column(choir: Choir, member: Member, takes_cues: Bool, suggested: Cue?, on.
   task interrupt_drag {
     run while not takes_cues
 
-    call_off_drag()
+    @presses.clear()
   }
 
   <div class="column voice-{member.section.name}" class.held={@grip is not none}>
@@ -94,8 +98,9 @@ view Column(choir: Choir, member: Member, takes_cues: Bool, suggested: Cue?, on.
       style.top="{depth(member.highest)}%"
       style.bottom="{100.0 - depth(member.lowest)}%"
     ></div>
-    if @grip is some(held) and member.can_reach(held.target(choir)) {
-      <div class="target" style.top="{depth(held.target(choir))}%"></div>
+    for down in @presses {
+      target = down.grip?.target(choir) else continue
+      if member.can_reach(target) { <div class="target" style.top="{depth(target)}%"></div> }
     }
     if suggested is some(:breathe(who) | :cross(who, _)) and who == member {
       <div class="hint" style.top="{depth(@singer.pitch)}%"></div>
@@ -112,7 +117,11 @@ view Column(choir: Choir, member: Member, takes_cues: Bool, suggested: Cue?, on.
       style.top="{exact_depth(@grip?.height() else F64(@singer.pitch))}%"
       on.click={click(event)}
       on.pointerdown={press(event)}
-      on.keydown.escape={call_off_drag()}
+      on.pointermove={follow_pointer(event)}
+      on.pointerup={let_go(event.id)}
+      on.pointercancel={forget(event.id)}
+      on.lostpointercapture={forget(event.id)}
+      on.keydown.escape={@presses.clear()}
       on.keydown.left.prevent={pick(Int(member) - 1)}
       on.keydown.right.prevent={pick(Int(member) + 1)}
       on.keydown.up.prevent={step(true)}

@@ -289,6 +289,18 @@ test "each of two fingers does what it would alone, even on one singer, unless i
   }
 }
 
+test "Enter or Space grants a breath, but not the right button, or a press before the start" {
+  tab = open_tab("/")
+  pull(tab, :hana, [7.0])
+  expect tab.count(css(".held")) == 0
+  tab.pointer_up()
+  tab.click("Begin")
+  tab.right_click(singer(:hana))
+  tab.press_in(singer(:ines), "enter")
+  tab.press_in(singer(:kira), "space")
+  expect cues_given(tab) == [:breathe(:ines), :breathe(:kira)]
+}
+
 test "the keys pick, move and rest a singer" {
   tab = conduct()
   for key in ["shift+c", "left", "down", "down", "a", "right", "up"] { tab.press(key) }
