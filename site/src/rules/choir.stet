@@ -150,6 +150,22 @@ pub fn Choir.unclaimed_notes(self) -> List<Pitch> {
   @next_chord().notes().filter(pitch => not claimed.has(pitch))
 }
 
+// Whether the stage should ask for a voice for this note of the next chord.
+pub fn Choir.needs_voice(self, coming: Pitch) -> Bool {
+  // It never asks unless someone may stand where the change will take them to that note.
+  claim if result {
+    any member: Member {
+      any pitch: Pitch {
+        @piece.is_open(pitch, @tick)
+          and member.can_reach(pitch)
+          and is_next_note(@piece, @tick, member, pitch, coming)
+      }
+    }
+  }
+
+  @unclaimed_notes().has(coming)
+}
+
 // Returns false if the cue can't be followed.
 pub fn Choir.follow(edit self, cue: Cue) -> Bool {
   spec was = (old self).singer(cue.member())

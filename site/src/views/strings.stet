@@ -11,13 +11,13 @@ const middle_c = 60
 const wave = "M0 5Q5 0 10 5T20 5T30 5T40 5T50 5T60 5T70 5T80 5T90 5T100 5T110 5T120 5"
 
 // A part that's sounding now, or is about to. `pitch` is where its string is drawn.
-data Line { key part: Int, pitch: Pitch, now: Pitch?, next: Pitch? }
+data Line { key part: Int, pitch: Pitch, now: Pitch?, next: Pitch?, is_named: Bool }
 
 fn lines_of(choir: Choir) -> List<Line> {
   var lines = List<Line>()
   for part, now in choir.chord().parts {
     next = if is_change_near(choir.tick) { choir.next_chord().part(part) } else { now }
-    lines.push(Line { part, pitch: now else (next else continue), now, next })
+    lines.push(Line { part, pitch: now else (next else continue), now, next, is_named: true })
   }
 
   lines
@@ -63,7 +63,7 @@ pub view Strings(choir: Choir) {
       >
         <path d={wave}/>
       </svg>
-      if next is some(coming) and @unclaimed.has(coming) {
+      if next is some(coming) and @unclaimed.has(coming) and choir.needs_voice(coming) {
         <span class="coming unclaimed" style.top="{nudge}px">
           {choir.next_chord().spell(coming)}<small>" needs a voice"</small>
         </span>

@@ -1,6 +1,7 @@
 import test_tabs { BrowserTab, css, wait }
 import ../helpers { open_with, seats, singer }
-import ../rules/samples { ninth }
+import ../rules/members { Member }
+import ../rules/samples { Sample, ninth }
 
 fn six_seconds_into(chords: Str) -> BrowserTab {
   tab = open_with([("Ninth", chords)])
@@ -38,4 +39,46 @@ test "a note that someone can meet needs a voice until they're sent" with test_t
   wait(5s)
   tab.click("Finish")
   expect tab.texts(css("hgroup > *")) == ["Whole, as far as it went", "Ninth, 0:10"]
+}
+
+// Who has which note is found by singing through the change.
+fn notes_after_change(take choir: Choir) -> List<Pitch> {
+  choir.advance()
+  choir.singers.map(singer => singer.pitch)
+}
+
+// Every note that someone has after the change, if one singer is first sent anywhere at all.
+fn notes_within_one_cue(choir: Choir) -> Set<Pitch> {
+  var found = Set<Pitch>()
+  for member in Member.all {
+    for pitch in member.lowest..=member.highest {
+      var tried = copy choir
+      if not tried.follow(:cross(member, pitch)) { continue }
+      found.add(notes_after_change(tried)[Int(member)])
+    }
+  }
+
+  found
+}
+
+test "in any piece, each note is named once, and needs a voice just when a cue would give it one" (
+  sample: Sample,
+  steps: List<(Member, Bool)>,
+) {
+  set_time_limit(120s)
+  var choir = Choir(sample.piece())
+  for change in 0..choir.piece.chords().size {
+    while choir.tick < 200 * change + 199 { choir.advance() }
+    if steps.get(change) is some((member, is_up)) and choir.step(member, is_up) is some(cue) {
+      expect choir.follow(cue)
+    }
+
+    (had, possible) = (notes_after_change(choir), notes_within_one_cue(choir))
+    for coming in choir.next_chord().notes() {
+      expect choir.needs_voice(coming) == (possible.has(coming) and not had.has(coming))
+    }
+
+    named = lines_of(choir).filter(line => line.is_named).map(line => line.pitch)
+    expect named.sorted() == choir.piece.open_notes(choir.tick).sorted()
+  }
 }
