@@ -17,6 +17,8 @@ Each string is a note of the chord. A singer's robe shows their air, and the rai
 
 A click may slide ten pixels up or down, and the marker stays on the singer's own string, unless that takes it four fifths of a semitone and nearer to another. A longer slide is a breath only if it has gone less far than that and the marker hasn't moved. Nothing that has gone more than 40 pixels sideways is a breath. Each finger taps or drags by itself, whatever another is doing, and a touch that's interrupted does nothing.
 
+Each note is named once, on the left. For six seconds before a change, the right says what will become of it. A note that nobody will have "needs a voice" if someone could be sent to meet it, and otherwise comes "after the change". Where the margin has no room for those words, the first is a filled label and the second an outlined one.
+
 There are three pieces, and you can write more. Each of the three is a ring of eight chords that takes 80 seconds. Each round is a step louder, up to very loud. A performance ends when you press Finish, or when the chord has been broken for ten seconds in all. You can then hear it again, with each hole marked on a timeline, listed with its cause, and sounded as a knock. One of up to an hour can be sent to a friend as a link.
 
 A knock sounds as each listed hole opens, and at no other time. Holes that open together share one. Starting, resuming or jumping into the middle of a hole gives none, and playing from its very first moment does. While you conduct, it comes up to a twentieth of a second after the note drops out, since a note that's covered within that tick isn't a hole.
@@ -68,8 +70,10 @@ These hold in every piece, whoever wrote it. A tick is a twentieth of a second o
 - **A chord is fff exactly where it's written so,** in every round. Any other chord is a step louder each round, up to ff. That the choir sings at this loudness is only tested.
 - **Higher and louder notes take more air.** Height is judged within each singer's own range. A note at fff takes 1.4 times what it takes at ff.
 - **The choir follows every valid cue, and no other.** Anyone who's singing may breathe. Anyone may cross to another note in their range, if it's in the chord or on a dashed string. That singer does as they're told, and nobody else changes.
+- **A singer who's dropped is sent to the marker's note, or breathes with the marker on their own,** and never breathes after more than 40 pixels sideways. Measuring the hand, drawing the marker, and that a click does breathe are only tested.
 - **A breath ends after two seconds with full air, and a gasp after four with half,** whatever cues and changes come meanwhile.
 - **Singers keep their notes until a cue or a change of chord.** At a change each aims for their part's next note, or for their own if the part rests. They take the nearest note of the new chord that they can reach, or the lower of two. Looking up a part's next note, for this and for a dashed string, is only tested.
+- **A note needs a voice exactly when nobody will have it, and someone may stand now where the change will take them to it.** Finding the notes that nobody will have, and the words on the stage, are only tested.
 - **The recording marks every note that was missing at every tick, and no others.** Each hole is listed once and in one piece. Each tick is rightly added to the broken time, the unbroken time and the longest unbroken time. A performance is 100% whole exactly when it has no holes, and any lower percentage is only tested.
 - **A replay has the choir that sang, at every tick,** wherever it's started from.
 - **A link gives back the whole recording,** with its piece, holes and figures, for any performance of up to an hour. That's from the recording to the link's text and back, in one version of the page.

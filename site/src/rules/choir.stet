@@ -150,20 +150,34 @@ pub fn Choir.unclaimed_notes(self) -> List<Pitch> {
   @next_chord().notes().filter(pitch => not claimed.has(pitch))
 }
 
-// Whether the stage should ask for a voice for this note of the next chord.
-pub fn Choir.needs_voice(self, coming: Pitch) -> Bool {
-  // It never asks unless someone may stand where the change will take them to that note.
-  claim if result {
-    any member: Member {
-      any pitch: Pitch {
-        @piece.is_open(pitch, @tick)
-          and member.can_reach(pitch)
-          and is_next_note(@piece, @tick, member, pitch, coming)
-      }
-    }
+// Whether a member may stand on `pitch` now, and the change would take them from there to `coming`.
+spec fn Choir.is_way_to(self, member: Member, pitch: Pitch, coming: Pitch) -> Bool {
+  @piece.is_open(pitch, @tick) and member.can_reach(pitch) and @next_note(member, pitch) == coming
+}
+
+// The lowest note from which a member could meet this note of the next chord.
+pub fn Choir.way_to(self, member: Member, coming: Pitch) -> Pitch? {
+  claim match result {
+    some(pitch) => @is_way_to(member, pitch, coming)
+    none => every pitch: Pitch { not @is_way_to(member, pitch, coming) }
   }
 
-  @unclaimed_notes().has(coming)
+  for pitch in @choices(member) {
+    if @next_note(member, pitch) == coming { return pitch }
+  }
+
+  none
+}
+
+// Whether the stage should ask for a voice for this note of the next chord.
+pub fn Choir.needs_voice(self, coming: Pitch) -> Bool {
+  // It asks just when nobody will have the note, and someone could be sent to meet it.
+  claim result
+    == (@unclaimed_notes().has(coming) and any member: Member {
+      any pitch: Pitch { @is_way_to(member, pitch, coming) }
+    })
+
+  @unclaimed_notes().has(coming) and Member.all.any(member => @way_to(member, coming) is not none)
 }
 
 // Returns false if the cue can't be followed.

@@ -56,8 +56,9 @@ fn prepare_change(choir: Choir) -> Advice? {
   if not is_change_near(choir.tick) { return none }
   for coming in choir.unclaimed_notes() {
     for member in spare_members(choir) {
-      way_in = choir.choices(member).first_where(pitch => choir.next_note(member, pitch) == coming)
-      if way_in is some(pitch) { return Advice.prepare(member, pitch, coming) }
+      if choir.way_to(member, coming) is some(pitch) {
+        return Advice.prepare(member, pitch, coming)
+      }
     }
   }
 

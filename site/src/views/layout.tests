@@ -125,9 +125,12 @@ test "the singers can be seen on every screen, at any size" {
 // These crowd both ends and the middle, and parts enter beside and on notes that are being sung.
 const clusters = "X: E2 F2 F#2 - B3 C4 - - G5 A5 p\nY: G2 C3 C#3 Bb3 B3 C4 C#4 G5 - G#5 p"
 
+// Nobody can meet G♯4, so it has the widest label that there is.
+const widest_notice = "X: F2 C3 A3 - G#4 p\nY: F2 C3 A3 G#4 A4 p"
+
 test "the names of strings that are a semitone apart can all be read" {
   set_time_limit(240s)
-  chords = each(thirteenth.repeat(2), "{clusters}")
+  (chords, names) = each((thirteenth.repeat(2), 10), ("{clusters}", 9), ("{widest_notice}", 4))
   tab = open_with([("Close", chords)])
   tab.click("Begin")
   wait(4.2s)
@@ -136,7 +139,7 @@ test "the names of strings that are a semitone apart can all be read" {
     wait(0.6s)
     stage = tab.bounding_box(css(".stage"))
     labels = tab.bounding_boxes(css(".note, .coming"))
-    expect tab.count(css(".note")) == 10
+    expect tab.count(css(".note")) == names
     expect labels.filter(box => not is_inside(box, stage)) == []
     expect labels.filter(box => labels.count(other => other.overlaps(box)) > 1) == []
   }

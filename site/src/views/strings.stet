@@ -17,17 +17,35 @@ fn lines_of(choir: Choir) -> List<Line> {
   var lines = List<Line>()
   for part, now in choir.chord().parts {
     next = if is_change_near(choir.tick) { choir.next_chord().part(part) } else { now }
-    lines.push(Line { part, pitch: now else (next else continue), now, next, is_named: true })
+    pitch = now else (next else continue)
+
+    // A part may enter on a note that another has now, whose name is there already.
+    is_named = now is not none or not choir.chord().notes().has(pitch)
+    lines.push(Line { part, pitch, now, next, is_named })
   }
 
   lines
+}
+
+// How many pixels to move each part's label down, so that none covers another. Of two parts on one
+// note, the upper has the upper label.
+fn nudges(lines: [Line], gap: F64, height: F64) -> Map<Int, F64> {
+  downward = lines.reversed()
+  places = spread(downward.map(line => depth(line.pitch)), gap)
+  var pixels = Map<Int, F64>()
+  for index, line in downward {
+    pixels[line.part] = ((places[index] - depth(line.pitch)) * height / 100.0).round_to(1)
+  }
+
+  pixels
 }
 
 pub view Strings(choir: Choir) {
   var height = 0.0
   var label_gap = 0.0
   live lines = lines_of(choir)
-  live label_depths = spread(@lines.map(line => depth(line.pitch)), @label_gap)
+  live name_nudges = nudges(@lines.filter(line => line.is_named), @label_gap, @height)
+  live change_nudges = nudges(@lines, @label_gap, @height)
   live unclaimed = if is_change_near(choir.tick) { choir.unclaimed_notes() } else { [] }
 
   // The ruler is as tall as the risers, and as wide as a label is tall.
@@ -40,9 +58,9 @@ pub view Strings(choir: Choir) {
   }
 
   <div id="ruler"></div>
-  for index, line in @lines {
+  for line in @lines {
     (pitch, now, next) = (line.pitch, line.now, line.next)
-    nudge = ((@label_depths[index] - depth(pitch)) * @height / 100.0).round_to(1)
+    nudge = @change_nudges[line.part]
     is_sung = choir.voices_on(pitch) > 0
     <div
       class="string"
@@ -52,9 +70,9 @@ pub view Strings(choir: Choir) {
       class.broken={now is not none and not is_sung}
       style.top="{depth(pitch)}%"
     >
-      <span class="note" style.top="{nudge}px">
-        if now is none { {choir.next_chord().spell(pitch)} } else { {choir.spell(pitch)} }
-      </span>
+      if line.is_named {
+        <span class="note" style.top="{@name_nudges[line.part]}px">{choir.spell(pitch)}</span>
+      }
       <svg
         viewBox="0 0 120 10"
         preserveAspectRatio="none"
@@ -63,9 +81,13 @@ pub view Strings(choir: Choir) {
       >
         <path d={wave}/>
       </svg>
-      if next is some(coming) and @unclaimed.has(coming) and choir.needs_voice(coming) {
-        <span class="coming unclaimed" style.top="{nudge}px">
-          {choir.next_chord().spell(coming)}<small>" needs a voice"</small>
+      if next is some(coming) and @unclaimed.has(coming) {
+        needs_voice = choir.needs_voice(coming)
+        <span class="coming unclaimed" class.later={not needs_voice} style.top="{nudge}px">
+          {choir.next_chord().spell(coming)}
+          <small>
+            if needs_voice { " needs a voice" } else { " after the change" }
+          </small>
         </span>
       } else if next != now {
         <span class="coming" style.top="{nudge}px">

@@ -21,7 +21,7 @@ test "a note that nobody can meet is named once, and is said to come after the c
   labels = tab.bounding_boxes(css(".coming"))
   expect not labels[0].overlaps(labels[1])
 
-  wait(4.6s)
+  wait(4.5s)
   expect seats(tab).ends_with("A3 G4 G4 G4 G4")
   tab.press_in(singer(:june), "down")
   wait(1s)
@@ -38,7 +38,7 @@ test "a note that someone can meet needs a voice until they're sent" with test_t
   expect tab.texts(css(".coming")) == ["+ F4", "↑ C5"]
   wait(5s)
   tab.click("Finish")
-  expect tab.texts(css("hgroup > *")) == ["Whole, as far as it went", "Ninth, 0:10"]
+  expect tab.texts(css("hgroup > *")) == ["Whole, as far as it went", "Ninth, 0:11"]
 }
 
 // Who has which note is found by singing through the change.
