@@ -208,3 +208,16 @@ test "with twelve pieces saved, every card and button can be reached, and the ed
   screen = BoundingBox { x: 0.0, y: 0.0, width: F64(width), height: F64(height) }
   expect tab.bounding_boxes(css(".singer, .podium")).all(box => is_inside(box, screen))
 }
+
+test "on any screen, each dialog opens with its beginning in view" {
+  set_time_limit(240s)
+  title = "W".repeat(40)
+  (tab, opener) = (open_with([(title[..], thunder)]), each("Delete {title}", "How to conduct"))
+  for (width, height) in [(568, 320), (844, 300), (360, 640), (390, 664), (390, 800), (1280, 800)] {
+    tab.resize(width, height)
+    tab.click(opener)
+    frame = tab.bounding_box(css("dialog"))
+    expect frame.y >= 0.0 and is_inside(tab.bounding_boxes(css("dialog h2"))[0], frame)
+    tab.press("escape")
+  }
+}
