@@ -111,6 +111,7 @@ Where the proofs stop:
 - That a round of each of the three can be held with no hole and no gasp, at one cue in three quarters of a second.
 - What the page draws, the figures that it shows, and the pointer, touch and keys.
 - That all twelve singers and the hint are in view while you conduct, on screens down to 568 by 320, that "thunderous" can be read in full, and that no string's name covers another's. On a short screen, strings a semitone apart are about five pixels apart, so a tap that slides as far counts as a drag. The owner accepts that.
+- That "How to conduct" opens at its heading, on any screen and every time. Enter or Escape closes it.
 - That a review's times, causes and headings can be read in full, on screens from 320 wide. The timeline names each chord, or past two rounds, each round. Where those won't fit, it gives times or every few rounds, and a last stretch that's too short has no heading.
 
 Nobody has listened to it yet, and no test can say that a warning sounds like a breath.

@@ -4,7 +4,8 @@ import widgets/shortcuts { KeyCaps }
 
 pub view Help(on.close) {
   <dialog.Dialog aria-label="How to conduct" on.close={on.close()}>
-    <h2>"How to conduct"</h2>
+    // The focus would otherwise start on "Got it", and scroll the dialog to its end.
+    <h2 tabindex="-1" autofocus on.keydown.enter.prevent={on.close()}>"How to conduct"</h2>
     <p>
       <strong>"Keep a voice on every string. "</strong>
       "A singer's robe is as full as their lungs. "
