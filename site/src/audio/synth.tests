@@ -298,3 +298,33 @@ test "p to ff are as loud as they always were" {
   heard = listen(edit synth, Hearing { ..Hearing(Choir(:vault)), loudness: Loudness.all[index] })
   expect level(heard).is_near([0.076034, 0.085982, 0.093840, 0.104328, 0.115427][index], 1.0e-5)
 }
+
+fn levels_line(loudness: Str) -> Hearing { Hearing.fresh(read_chord("A: G2 G3 D4 B4 {loudness}")) }
+
+// Presses "Listen" on fff and then on another line, ten times, at moments that vary as a hand's do.
+// Gives the mean level of the first second of each.
+fn compare_with_fff(loudness: Str, gap: F64) -> (F64, F64) {
+  var synth = Synth(rate), first = 0.0, second = 0.0
+  for turn in 0..10 {
+    _ = listen(edit synth, Hearing {}, after: 3.0, length: 0.037 * F64(turn))
+    first += level(listen(edit synth, levels_line("fff"), after: 0.0, length: 1.0)) / 10.0
+    _ = listen(edit synth, levels_line("fff"), after: gap - 1.0, length: 0.003 * F64(turn))
+    second += level(listen(edit synth, levels_line(loudness), after: 0.0, length: 1.0)) / 10.0
+  }
+
+  (first, second)
+}
+
+test "Listen at ff is softer than the fff just before it" {
+  set_time_limit(120s)
+  (fff, ff) = compare_with_fff("ff", each(1.5, 2.0))
+  expect ff < fff
+}
+
+// The hall's echo of the fff is what the two decibels allow for.
+test "Listen at p is as soft straight after fff as it is after a silence" {
+  set_time_limit(120s)
+  var synth = Synth(rate)
+  alone = level(listen(edit synth, levels_line("p"), after: 0.0, length: 1.0))
+  expect compare_with_fff("p", 1.5).1 < 1.25 * alone
+}
