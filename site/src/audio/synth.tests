@@ -1,7 +1,7 @@
 import ../rules/notation { read_chord }
 import ../rules/pieces { Piece }
 import ../rules/pitch { Pitch, hertz }
-import ../rules/samples { own }
+import ../rules/samples { Sample, own }
 import ../rules/singer { Mood, first_strain }
 import ./listening { hiss, level, power_at, rate, record }
 
@@ -327,4 +327,50 @@ test "Listen at p is as soft straight after fff as it is after a silence" {
   var synth = Synth(rate)
   alone = level(listen(edit synth, levels_line("p"), after: 0.0, length: 1.0))
   expect compare_with_fff("p", 1.5).1 < 1.25 * alone
+}
+
+// Listen's first half second, without the twentieth in which the last sound stops, or any echo.
+fn start_without_echo(edit synth: Synth, hearing: Hearing) -> List<F64> {
+  _ = sing_tick(edit synth, hearing)
+  synth.hall = Hall(rate)
+  listen(edit synth, hearing, after: 0.0)
+}
+
+type Earlier = silence | tried(Sample, Loudness) | performed(Mood, Loudness)
+
+fn first_chord_at(sample: Sample, loudness: Loudness) -> Hearing {
+  Hearing { ..Hearing.fresh(sample.piece().chords()[0]), loudness }
+}
+
+test "Listen sounds the same whatever was heard before, apart from the echo" (
+  history: [Earlier; 2],
+  sample: Sample,
+  loudness: Loudness,
+) {
+  set_time_limit(120s)
+  var used = Synth(rate), unused = Synth(rate)
+  wanted = first_chord_at(sample, loudness)
+  for earlier in history {
+    hearing = match earlier {
+      :silence => Hearing {}
+      :tried(other, its_loudness) => first_chord_at(other, its_loudness)
+      :performed(mood, its_loudness) =>
+        scene(:abe, List.filled(12, Part { mood, from: 0 }), its_loudness)[0]
+    }
+
+    // Pressing the chord that's already sounding only makes it last longer.
+    if hearing != wanted { _ = listen(edit used, hearing, after: 0.0, length: 0.3) }
+  }
+
+  expect level(start_without_echo(edit used, wanted))
+    == level(start_without_echo(edit unused, wanted))
+}
+
+test "Listen doesn't swell, but is within two decibels of its loudness after a tenth of a second" {
+  set_time_limit(120s)
+  notes = (["G2 G3 D4 B4"] + extremes)[each(0..6)]
+  hearing = Hearing.fresh(read_chord("G: {notes} {each("p", "ff", "fff")}"))
+  var synth = Synth(rate)
+  start = level(listen(edit synth, hearing, after: 0.1, length: 0.2))
+  expect 0.8 < start / level(listen(edit synth, hearing, after: 0.0, length: 1.7)) < 1.26
 }
