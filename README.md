@@ -36,7 +36,7 @@ Hints are on until you turn them off, and "Watch it done" gives a demonstration.
 - A note is A to G, perhaps one of # ♯ b ♭, and an octave. Each is higher than the one before it, and is shown as its chord spells it.
 - A chord must be singable: each note can have a singer of its own at once, and each of the twelve can reach some note.
 
-Each bad line is listed with its reason, and each good chord has "Listen", which has a fresh choir sing it for two seconds.
+Each bad line is listed with its reason, and each good chord has "Listen", which has a fresh choir sing it for two seconds, at its own loudness from the start.
 
 The choir begins in the most even seating that makes the first chord whole, which has the least sum of the squares of the numbers on each note. In a tie Abe takes the lowest note that he can, then Boris, and so on. A round is once through the ring, at ten seconds a chord. Of two equally near notes at a change, a singer takes the lower. A piece may be too hard to hold.
 
@@ -101,6 +101,7 @@ Where the proofs stop:
   - Its limit is that singers who tire within half a second of each other give one warning. They triple the hiss together, and not each alone.
   - To leave room for it, the choir's tired voices are together no breathier than two spent ones, and its gasps no louder than one at its height. The chord is heard through a warning, and nothing clips. A breath has no note in it.
 - **That fff sounds louder than ff, and doesn't clip.** It's twice as far above ff as ff is above f, which is about one and a half decibels. A test keeps the levels of the other five as they were before it.
+- **That "Listen" sounds the same whatever came before,** apart from the hall's echo and a fiftieth of a second in which the last voices fade. Pressing the chord that's already sounding only makes it last longer.
 - **That the knocks match the list of holes.** Tests conduct, pause, replay and scrub the page, and time the knocks in the samples. A knock that can't be sounded within half a second is dropped, so sound that comes late brings no old ones (test/late-sound.mjs).
 - **That the sound reaches the speakers.** test/speakers.mjs records the built page's output in Chromium. It finds the chord in both channels, a warning, a hole with one knock, silence in a pause, sound again after the browser has suspended it, and the chord of "Listen", which is louder at fff.
 - **That a browser with no sound gets a notice,** and can still be conducted. test/no-sound.mjs tries five ways to refuse, and four to stay silent with no error. The notice comes if there's no sound within two seconds of asking, and the choir pauses if the browser stops it later. If the browser only refused to open or start its audio, it's asked again when you resume, and the notice goes if it agrees.

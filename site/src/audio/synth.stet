@@ -10,6 +10,7 @@ import ./voice { Voice, falter_ticks }
 
 const master_volume = 0.17
 const knock_seconds = 0.3
+const fade_seconds = 0.02
 
 // Knocks that arrive together, as after a slow frame, are sounded this many seconds apart.
 const knock_spacing = 0.05
@@ -17,20 +18,25 @@ const knock_spacing = 0.05
 // All that there is to hear at one moment. With no sounds, the choir is silent. `knocks` counts all
 // that have come due since the page opened, so that none is lost if a Hearing is skipped.
 // `faltered` is the singers who tired a while ago, and mustn't warn again after a pause or a jump.
+// An audition is the chord of "Listen", which doesn't carry on from what was sung before.
 pub data Hearing {
   sounds: List<Sound> = [],
   loudness: Loudness = :p,
   knocks: Int = 0,
   faltered: List<Member> = [],
+  is_audition: Bool = false,
 }
 
 // Each singer's own sound is in their own seat. Only those who have sounded tired for half a second
 // count as having warned.
 pub spec fn Hearing.is_of(self, choir: Choir) -> Bool {
-  @sounds.size == 12 and @loudness == choir.loudness() and every singer in choir.singers {
-    @sounds[Int(singer.member)] == singer.sound()
-      and @faltered.has(singer.member) == (singer.warned_ticks >= 10)
-  }
+  @sounds.size == 12
+    and @loudness == choir.loudness()
+    and not @is_audition
+    and every singer in choir.singers {
+      @sounds[Int(singer.member)] == singer.sound()
+        and @faltered.has(singer.member) == (singer.warned_ticks >= 10)
+    }
 }
 
 pub fn Hearing.new(choir: Choir) -> Hearing {
@@ -46,6 +52,7 @@ pub fn Hearing.new(choir: Choir) -> Hearing {
 // Everyone sings a note of the chord that they can reach, with no strain, and no note is missing.
 pub spec fn Hearing.is_fresh(self, chord: Chord) -> Bool {
   @sounds.size == 12
+    and @is_audition
     and @loudness == chord.loudness
     and (every pitch in chord.notes() { @sounds.has(:tone(pitch, 0)) })
     and every seat, sound in @sounds {
@@ -56,12 +63,19 @@ pub spec fn Hearing.is_fresh(self, chord: Chord) -> Bool {
 pub fn Hearing.fresh(chord: Chord) -> Hearing {
   claim result.is_fresh(chord)
 
-  Hearing { sounds: chord.seating().map(pitch => Sound.tone(pitch, 0)), loudness: chord.loudness }
+  Hearing {
+    sounds: chord.seating().map(pitch => Sound.tone(pitch, 0)),
+    loudness: chord.loudness,
+    is_audition: true,
+  }
 }
 
+// `leaving` is the voices that an audition has replaced, and `fade` is how much of them is left.
 pub type Synth {
   rate: F64,
   voices: List<Voice>,
+  leaving: List<Voice> = [],
+  fade: F64 = 0.0,
   hall: Hall,
   hearing: Hearing = Hearing {},
   knocks_begun: Int = 0,
@@ -105,6 +119,12 @@ pub fn Synth.play(edit self, hearing: Hearing) {
     }
   }
 
+  if hearing.is_audition and hearing != @hearing {
+    fresh = Member.all.map(member => Voice.ready_for(hearing.loudness, member, @rate))
+    @leaving = replace(edit @voices, fresh)
+    @fade = 1.0
+  }
+
   for seat, edit voice in @voices {
     invariant every done in 0..seat {
       if hearing.sounds.get(done)?.mood() == some(:tired)
@@ -128,6 +148,7 @@ pub fn Synth.fill(edit self, edit block: [F32]) {
   spec is_due = old @knocks_begun < old @hearing.knocks and old @knock_age >= 0.05
   claim @knocks_begun == old @knocks_begun + if is_due { 1 } else { 0 }
 
+  @fade_out(edit block)
   balance = Balance(@voices.map(voice => voice.airflow()))
   for edit voice in @voices {
     voice.add_to(edit block, @hearing.loudness, balance: balance)
@@ -136,6 +157,16 @@ pub fn Synth.fill(edit self, edit block: [F32]) {
   @add_knock(edit block)
   @hall.add_to(edit block)
   for edit sample in block { sample = F32(soften(F64(sample) * master_volume)) }
+}
+
+// Voices that just stopped would click. This scales the whole block, so it has to come first.
+fn Synth.fade_out(edit self, edit block: [F32]) {
+  if @fade <= 0.0 { return }
+  for edit voice in @leaving { voice.add_to(edit block, @hearing.loudness) }
+  for edit sample in block {
+    @fade = max(0.0, @fade - 0.5 / (fade_seconds * @rate))
+    sample *= F32(@fade)
+  }
 }
 
 // A wooden knock marks the moment that a hole opens.

@@ -321,12 +321,12 @@ test "Listen at ff is softer than the fff just before it" {
   expect ff < fff
 }
 
-// The hall's echo of the fff is what the two decibels allow for.
+// The hall's echo of the fff is what the one decibel allows for.
 test "Listen at p is as soft straight after fff as it is after a silence" {
   set_time_limit(120s)
   var synth = Synth(rate)
   alone = level(listen(edit synth, levels_line("p"), after: 0.0, length: 1.0))
-  expect compare_with_fff("p", 1.5).1 < 1.25 * alone
+  expect compare_with_fff("p", 1.5).1 < 1.12 * alone
 }
 
 // Listen's first half second, without the twentieth in which the last sound stops, or any echo.
@@ -366,11 +366,29 @@ test "Listen sounds the same whatever was heard before, apart from the echo" (
     == level(start_without_echo(edit unused, wanted))
 }
 
-test "Listen doesn't swell, but is within two decibels of its loudness after a tenth of a second" {
+// At any loudness, a voice's attack and the hall take a fifth of a second to fill the room.
+test "Listen is at its own loudness from its start, and doesn't swell or shrink to it" {
   set_time_limit(120s)
   notes = (["G2 G3 D4 B4"] + extremes)[each(0..6)]
-  hearing = Hearing.fresh(read_chord("G: {notes} {each("p", "ff", "fff")}"))
+  var attacks = List<F64>()
+  for loudness in ["p", "ff", "fff"] {
+    var synth = Synth(rate)
+    hearing = Hearing.fresh(read_chord("G: {notes} {loudness}"))
+    attacks.push(level(listen(edit synth, hearing, after: 0.0, length: 0.2)))
+    start = level(listen(edit synth, hearing, after: 0.0, length: 0.3))
+    expect 0.8 < start / level(listen(edit synth, hearing, after: 0.0, length: 1.5)) < 1.26
+  }
+
+  expect attacks[1] > 1.5 * attacks[0] and attacks[2] > 1.1 * attacks[1]
+}
+
+test "a Listen that takes over from another doesn't click" {
   var synth = Synth(rate)
-  start = level(listen(edit synth, hearing, after: 0.1, length: 0.2))
-  expect 0.8 < start / level(listen(edit synth, hearing, after: 0.0, length: 1.7)) < 1.26
+  before = listen(edit synth, levels_line("fff"), after: 0.5 + 0.01 * F64(each(0..8)), length: 0.1)
+  across = before[before.size - 1..] + listen(edit synth, levels_line("p"), after: 0.0, length: 0.1)
+  expect steepest(across) <= 1.2 * steepest(before)
+}
+
+fn steepest(samples: [F64]) -> F64 {
+  List.filled_by(samples.size - 1, at => (samples[at + 1] - samples[at]).abs()).max() else 0.0
 }

@@ -1,10 +1,13 @@
 // Makes one voice's samples. A buzz passes through three resonances, which form a vowel, and some
 // air is mixed in.
-import ./signals { Noise, Resonator, sawtooth, usual_rate }
+import ./signals { Noise, Resonator, ease, sawtooth, usual_rate }
+
+const usual_haste = 12.0
 
 // `openness` runs from "oo" at 0 to "ah" at 1. `hiss` is the center of the air's noise, in hertz.
 pub data Posture { frequency: F64, tone: F64, air: F64, hiss: F64, openness: F64 }
 
+// `haste` is how fast `power` follows the vowel's level, as a rate a second.
 pub type Throat {
   rate: F64,
   brightness: F64,
@@ -15,6 +18,7 @@ pub type Throat {
   tone_step: F64 = 0.0,
   air: F64 = 0.0,
   power: F64 = 0.3,
+  haste: F64 = usual_haste,
   first: Resonator = Resonator {},
   second: Resonator = Resonator {},
   ring: Resonator = Resonator {},
@@ -26,10 +30,14 @@ pub fn Throat.new(rate: F64, brightness: F64, seed: u32) -> Throat {
   Throat { rate, brightness, noise: Noise { state: seed } }
 }
 
+// Begins partway through the buzz, and finds its level at once.
+pub fn Throat.start_at(edit self, phase: F64) { (@phase, @haste) = (phase, 10.0 * usual_haste) }
+
 // The tone reaches its new level over this many samples, since a jump would click.
 pub fn Throat.shape(edit self, posture: Posture, samples: Int) {
   @step = posture.frequency / @rate
   @tone_step = (posture.tone - @tone) / F64(samples)
+  @haste = ease(@haste, usual_haste, F64(samples) / @rate, 0.05)
 
   // At a higher rate the noise is spread over a wider band, and less of it is heard.
   @air = posture.air * (@rate / usual_rate).sqrt()
@@ -54,6 +62,6 @@ pub fn Throat.next(edit self) -> F64 {
   vowel = 0.2 * body + 1.3 * @first.pass(buzz) - @second.pass(buzz) + 0.4 * @ring.pass(buzz)
 
   // A note that hits a resonance would drown the others, so each is divided by its recent level.
-  @power += (vowel * vowel - @power) * 12.0 / @rate
+  @power += (vowel * vowel - @power) * @haste / @rate
   0.25 * @tone * vowel / @power.sqrt() + @air * @hiss.pass(@noise.next())
 }

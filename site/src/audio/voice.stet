@@ -41,6 +41,16 @@ pub fn Voice.new(member: Member, rate: F64) -> Voice {
   Voice { member, rate, throat: Throat(rate, 0.95 + 0.022 * F64(Int(member)), seed) }
 }
 
+// A new voice that begins at this loudness, where any other swells to it.
+pub fn Voice.ready_for(loudness: Loudness, member: Member, rate: F64) -> Voice {
+  var voice = Voice(member, rate)
+  voice.force = force_of(loudness)
+
+  // Voices that began a note in step would be too loud until they'd drifted apart.
+  voice.throat.start_at(F64(Int(member) * Int(member) % 13) / 13.0)
+  voice
+}
+
 pub fn Voice.make(edit self, sound: Sound?, has_faltered: Bool = false) {
   is_newly_tired = sound?.mood() == some(:tired) and not has_faltered
   if is_newly_tired and not @is_newly_tired { @falter_age = 0.0 }
