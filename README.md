@@ -15,7 +15,7 @@ Each string is a note of the chord. A singer's robe shows their air, and the rai
 - **Drag** one up or down to another string, and they go where the white marker is. A dashed blue string is a note that's about to enter. It can be sung for six seconds before it's required.
 - **With keys,** a singer's initial (A to L) grants a breath. Shift with the initial picks them, ↑ and ↓ move them, and ← and → pick a neighbor. P pauses.
 
-A click may slide ten pixels up or down, and the marker stays on the singer's own string, unless that takes it four fifths of a semitone and nearer to another. A longer slide is a breath only if it has gone less far than that and the marker hasn't moved. Nothing that has gone more than 40 pixels sideways is a breath. Each finger taps or drags by itself, whatever another is doing, and a touch that's interrupted does nothing.
+A click may slide ten pixels up or down and still be a breath, with the marker on the singer's own string. On a short stage it's a drag if it passes four fifths of a semitone and ends nearer to another string. A longer slide is a breath only if it stays within four fifths of a semitone and never moves the marker. Nothing that has gone more than 40 pixels sideways is a breath. Each finger taps or drags by itself, whatever another is doing, and a touch that's interrupted does nothing.
 
 Each note is named once, on the left. For six seconds before a change, the right says what will become of it. A note that nobody will have "needs a voice" if someone could be sent to meet it, and otherwise comes "after the change". Where the margin has no room for those words, the first is a filled label and the second an outlined one.
 
@@ -54,6 +54,13 @@ These were left open, and have been decided:
 - Singers follow their part even when another part enters on the note that they're leaving. Anyone who is sent there early leaves with them, so that change may be too hard to hold. The owner has confirmed this.
 - A saved piece that breaks a rule, as one altered by hand may, has no card and doesn't count toward the twelve.
 - A ring of more than eight shows the present chord and the next seven. The names of strings that are close together move apart, and keep their order.
+
+## Limits
+
+- If two tabs edit one piece, the last to save it wins.
+- A reload loses unsaved chords.
+- Sound that failed to load needs a reload.
+- Enlarged text can crowd a phone's stage.
 
 ## The rules, and how they're kept
 
@@ -110,7 +117,7 @@ Where the proofs stop:
 - That your latest performance and your best outlast a reload, a closed tab and a friend's link. A crash loses what was sung since the last pause.
 - That old links keep their meaning. They hold cues and not sound, so changing a piece or the rates of breathing would alter or break them. A test keeps one for each of the three.
 - That a round of each of the three can be held with no hole and no gasp, at one cue in three quarters of a second.
-- What the page draws, the figures that it shows, and the pointer, touch and keys.
+- What the page draws, the figures that it shows, and the pointer, touch and keys. Tests drag along random paths, and try every pair of taps and drags by two fingers. Touch is emulated.
 - That all twelve singers and the hint are in view while you conduct, on screens down to 568 by 320, that "thunderous" can be read in full, and that no string's name covers another's. On a short screen, strings a semitone apart are about five pixels apart, so a tap that slides as far counts as a drag. The owner accepts that.
 - That "How to conduct" opens at its heading, on any screen and every time. Enter or Escape closes it.
 - That a review's times, causes and headings can be read in full, on screens from 320 wide. The timeline names each chord, or past two rounds, each round. Where those won't fit, it gives times or every few rounds, and a last stretch that's too short has no heading.
