@@ -289,6 +289,29 @@ test "each of two fingers does what it would alone, even on one singer, unless i
   }
 }
 
+test "a tap isn't lost to a finger that has missed its singer and is sliding" {
+  set_time_limit(120s)
+  (tab, place) = (conduct(), css(each("#risers", "#hint")))
+  tab.resize(844, 390)
+  tab.finger_down(place, 10.0, 10.0)
+  tab.finger_move(place, 60.0, 0.0)
+  _ = touch(tab, :kira, 2)
+  tab.finger_up(finger: 2)
+  expect tab.name_of(singer(:kira)) == "Kira, C5, breathing"
+}
+
+test "a tap isn't lost to the marker of a neighbor who's being dragged" {
+  set_time_limit(120s)
+  tab = conduct()
+  tab.resize(844, 390)
+  (x, y) = touch(tab, :caleb, 1)
+  tab.finger_move(css("#risers"), x, y - 12.0)
+  (risers, marker) = (tab.bounding_box(css("#risers")), tab.bounding_box(css(".target")))
+  tab.finger_down(css("#risers"), marker.x + 6.0 - risers.x, marker.y + 4.0 - risers.y, finger: 2)
+  tab.finger_up(finger: 2)
+  expect tab.name_of(singer(:boris)) == "Boris, C3, breathing"
+}
+
 test "Enter or Space grants a breath, but not the right button, or a press before the start" {
   tab = open_tab("/")
   pull(tab, :hana, [7.0])
