@@ -15,7 +15,7 @@ Each string is a note of the chord. A singer's robe shows their air, and the rai
 - **Drag** one up or down to another string, and they go where the white marker is. A dashed blue string is a note that's about to enter. It can be sung for six seconds before it's required.
 - **With keys,** a singer's initial (A to L) grants a breath. Shift with the initial picks them, ↑ and ↓ move them, and ← and → pick a neighbor. P pauses.
 
-A click may slide ten pixels up or down and still be a breath, with the marker on the singer's own string. On a short stage it's a drag if it passes four fifths of a semitone and ends nearer to another string. A longer slide is a breath only if it stays within four fifths of a semitone and never moves the marker. Nothing that has gone more than 40 pixels sideways is a breath. Each finger taps or drags by itself, whatever another is doing, and a touch that's interrupted does nothing.
+A click may slide ten pixels up or down and still be a breath, with the marker on the singer's own string. On a short stage it's a drag if it passes four fifths of a semitone and ends nearer to another string. A longer slide is a breath only if it stays within four fifths of a semitone and never moves the marker. Nothing that has gone more than 40 pixels sideways is a breath. Each finger taps or drags by itself, whatever another is doing, and a touch that's interrupted does nothing. While the choir sings, one finger can't scroll the page.
 
 Each note is named once, on the left. For six seconds before a change, the right says what will become of it. A note that nobody will have "needs a voice" if someone could be sent to meet it, and otherwise comes "after the change". Where the margin has no room for those words, the first is a filled label and the second an outlined one.
 

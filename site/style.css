@@ -56,6 +56,9 @@ h1 { margin: 0 auto 0 0; color: var(--gold); font-size: clamp(1.1rem, 4vw, 1.6re
 /* Nobody can scroll while conducting, so the stage shrinks to what's left of the screen. */
 main.performing { --least-stage-height: 0; height: 100dvh }
 
+/* A browser that takes one finger for a scroll ignores the taps of the others. */
+main.performing.moving { touch-action: pinch-zoom }
+
 @media (height < 480px) {
   main.performing { gap: 2px; padding-block: 4px 0 }
   .performing .figures { font-size: 1.1rem }

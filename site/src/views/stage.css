@@ -47,7 +47,7 @@
 .singer:disabled { cursor: default }
 .held .singer { z-index: 1; cursor: grabbing; transition: none }
 .held .rail { opacity: 0.55 }
-.target { position: absolute; inset-inline: -25%; height: 8px; border-radius: 4px; background: white; box-shadow: 0 0 16px 4px var(--voice); translate: 0 -50% }
+.target { position: absolute; inset-inline: -25%; height: 8px; border-radius: 4px; background: white; box-shadow: 0 0 16px 4px var(--voice); translate: 0 -50%; pointer-events: none }
 .name { white-space: nowrap; color: var(--foreground); font-size: 0.8em; line-height: 1.3; text-shadow: 0 0 4px var(--night), 0 0 4px var(--night) }
 .name::first-letter { color: var(--voice); font-weight: 700 }
 
