@@ -120,7 +120,8 @@ test "a good chord is sung for two seconds while another is bad, and nothing is 
   tab.click("Listen to G/D, line 2")
   wait(1.95s)
   sounds = [50, 59, 67, 74].flat_map(pitch => List.filled(3, Sound.tone(pitch, 0)))
-  expect heard() == Hearing { sounds, loudness: :mp, is_audition: true } and Speakers.wake.calls.size == 1
+  expect heard() == Hearing { sounds, loudness: :mp, is_audition: true }
+    and Speakers.wake.calls.size == 1
   wait(0.1s)
   expect heard() == Hearing {}
   expect ["pieces", "bests", "latest"].map(key => tab.stored(:local, key)) == before
