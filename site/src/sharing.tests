@@ -1,7 +1,7 @@
 import codec
 import test_tabs { BrowserTab, css, open_tab, wait }
 import ./helpers { conduct, open_with, seats }
-import ./rules/samples { amen, thunder }
+import ./rules/samples { amen, drone, thunder }
 
 with test_tabs
 
@@ -149,7 +149,10 @@ test "Thunder is conducted, linked and kept with its fff, and loses its best wit
   expect friend.value("Chords") == thunder
 }
 
-fn link_to(title: Str, chords: Str) -> Text { "#begin-own{codec.hex("{title}\n{chords}")}-20-end" }
+// A performance with no cues.
+fn link_to(title: Str, chords: Str, ticks: Int = 20) -> Text {
+  "#begin-own{codec.hex("{title}\n{chords}")}-{ticks}-end"
+}
 
 test "a linked piece can be conducted without being kept, and no other gets its best" {
   set_time_limit(120s)
@@ -190,4 +193,26 @@ test "a link that was altered to hold an unsingable chord is refused" {
   tab = open_tab("/{link_to("Amen", "{amen}\nX: C3 E4 G#5 A5 p")}")
   expect tab.has_text(css(".toast"), "That link doesn't hold a performance.")
   expect tab.count(css(".piece")) == 3
+}
+
+test "a performance with no holes is called unbroken from 80 seconds on" {
+  set_time_limit(120s)
+  tab = open_tab("/{link_to("Drone", drone, ticks: 1600)}")
+  expect tab.texts(css("hgroup > *")) == ["Unbroken", "Drone, 1:20"]
+  expect tab.texts(css(".figures dd")) == ["1:20", "100%", "0", "41"]
+  tab.visit("/{link_to("Drone", drone, ticks: 1599)}")
+  expect tab.texts(css("hgroup > *")) == ["Whole, as far as it went", "Drone, 1:19"]
+}
+
+test "a link to a whole hour is read, and one that's a tick longer is refused" {
+  set_time_limit(240s)
+  tab = open_tab("/{link_to("Drone", drone, ticks: 72_000)}")
+  expect tab.texts(css("hgroup > *")) == ["Held, with 3 holes", "Drone, 60:00"]
+  expect tab.texts(css(".figures dd")) == ["25:19", "99%", "3", "3105"]
+  expect tab.texts(css("tbody tr:has(button) td:not(:nth-child(3))"))
+    == ["22:02", "D4", "Kira gasped", "31:39", "D4", "Lucia gasped", "56:59", "D4", "June gasped"]
+
+  refused = open_tab("/{link_to("Drone", drone, ticks: 72_001)}")
+  expect refused.has_text(css(".toast"), "That link doesn't hold a performance.")
+  expect refused.is_visible("Begin")
 }

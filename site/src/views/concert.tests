@@ -1,5 +1,6 @@
-import test_tabs { css }
-import ../helpers { conduct }
+import test_tabs { css, wait }
+import ../helpers { conduct, singer }
+import ../rules/members { Member }
 
 with test_tabs
 
@@ -12,6 +13,13 @@ test "a hint names a singer, and rings them and the note to go to" {
   expect tab.count(css(".destination ~ #singer-boris")) == 1
   expect tab.attribute(css(".destination"), "style")
     == tab.attribute(css(".string.broken"), "style")
+}
+
+test "a hint asks for cover when a singer who's low on air is alone on their note" {
+  tab = conduct()
+  for member in [Member.ines, Member.june] { tab.press_in(singer(member), "up") }
+  wait(2s)
+  expect tab.texts(css("#hint")) == ["Hana needs cover before breathing. Drag Lucia to F4."]
 }
 
 test "hints can be turned off, and stay off" {

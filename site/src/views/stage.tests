@@ -166,6 +166,27 @@ test "a short drag crosses to the marked string, and a slide leaves the marker a
   expect tab.name_of(singer(:emil)) == "Emil, {note}, {mood}"
 }
 
+test "a singer who's held above their range has no marker, and stays as they were" {
+  tab = conduct()
+  tab.resize(1280, 800)
+  pull(tab, :abe, [16.0])
+  expect tab.texts(css("#singer-abe .name")) == ["Too high"] and tab.count(css(".target")) == 0
+  tab.pointer_up()
+  expect tab.name_of(singer(:abe)) == "Abe, F2, easy"
+}
+
+test "a click that lasts over a change of chord is a breath on the new note, even if it slid" {
+  set_time_limit(120s)
+  tab = conduct()
+  tab.resize(1280, 800)
+  wait(9s)
+  Hand.mouse.hold(tab, :ines, each<List<(F64, F64)>>([], [(0.0, -6.0)]))
+  expect tab.name_of(singer(:ines)) == "Ines, F4, easy"
+  wait(1.4s)
+  tab.pointer_up()
+  expect tab.name_of(singer(:ines)) == "Ines, E4, breathing"
+}
+
 test "a drag to the side isn't a breath, but a click that slides that way is" {
   set_time_limit(120s)
   (tab, hand) = (conduct(), each(Hand.mouse, Hand.finger))

@@ -1,10 +1,10 @@
 import test_tabs { BrowserTab, css, wait }
 import ../helpers { open_with, seats, singer }
 import ../rules/members { Member }
-import ../rules/samples { Sample, ninth }
+import ../rules/samples { Sample, ending, ninth }
 
-fn six_seconds_into(chords: Str) -> BrowserTab {
-  tab = open_with([("Ninth", chords)])
+fn six_seconds_into(title: Str, chords: Str) -> BrowserTab {
+  tab = open_with([(title, chords)])
   tab.set_frame_rate(10)
   tab.click("Begin")
   tab.resize(1280, 800)
@@ -15,7 +15,7 @@ fn six_seconds_into(chords: Str) -> BrowserTab {
 test "a note that nobody can meet is named once, and is said to come after the change"
     with test_tabs {
   set_time_limit(120s)
-  tab = six_seconds_into(ninth)
+  tab = six_seconds_into("Ninth", ninth)
   expect tab.texts(css(".note")) == ["F2", "C3", "A3", "F4"]
   expect tab.texts(css(".coming")) == ["F4 after the change", "↑ G4"]
   labels = tab.bounding_boxes(css(".coming"))
@@ -31,7 +31,7 @@ test "a note that nobody can meet is named once, and is said to come after the c
 
 test "a note that someone can meet needs a voice until they're sent" with test_tabs {
   set_time_limit(120s)
-  tab = six_seconds_into(ninth.replace("G4", "C5"))
+  tab = six_seconds_into("Ninth", ninth.replace("G4", "C5"))
   expect tab.texts(css(".note")) == ["F2", "C3", "A3", "F4"]
   expect tab.texts(css(".coming")) == ["F4 needs a voice", "↑ C5"]
   tab.press_in(singer(:greta), "up")
@@ -39,6 +39,17 @@ test "a note that someone can meet needs a voice until they're sent" with test_t
   wait(5s)
   tab.click("Finish")
   expect tab.texts(css("hgroup > *")) == ["Whole, as far as it went", "Ninth, 0:11"]
+}
+
+test "a part that's about to rest ends, and its singers take the nearest note" with test_tabs {
+  set_time_limit(120s)
+  tab = six_seconds_into("Ending", ending)
+  expect tab.texts(css(".string")) == ["C3 ↓ F2", "G3 ↑ A3", "E4 ↑ F4", "B♭4 ends", "C5"]
+  movers = [Member.ines, Member.june]
+  expect movers.all(member => tab.name_of(singer(member)).contains("B♭4"))
+  wait(4.5s)
+  expect movers.all(member => tab.name_of(singer(member)).contains("C5"))
+  expect tab.count(css(".broken")) == 0 and tab.texts(css("#grace")) == ["10.0 s"]
 }
 
 // Who has which note is found by singing through the change.
