@@ -2,7 +2,7 @@
 import widgets/shortcuts { Command }
 import ./rules/members { Member }
 import ./session
-import ./views/stage
+import ./views/handle
 
 type Order = breathe(Member) | pick(Member) | toggle_pause
 
@@ -23,7 +23,7 @@ pub fn press(event: KeyEvent) {
   if event.repeat { return }
   match @listener.press(event, commands()) else return {
     :breathe(member) => session.give(:breathe(member))
-    :pick(member) => stage.pick(Int(member))
+    :pick(member) => handle.pick(Int(member))
     :toggle_pause => session.toggle_pause()
   }
 }

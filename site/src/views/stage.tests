@@ -267,13 +267,13 @@ test "a tap grants its breath at once while another finger drags, and the drag g
 }
 
 // A slip is a tap that slides. Caleb and Dev both begin on C3, nine semitones below A3.
-table Gesture | semitones: F64 {
-  tap         | 0.0
-  slip        | 1.0
-  drag        | 9.0
+table Touch | semitones: F64 {
+  tap       | 0.0
+  slip      | 1.0
+  drag      | 9.0
 }
 
-fn Gesture.meaning(self, member: Member) -> Cue {
+fn Touch.meaning(self, member: Member) -> Cue {
   if self == :drag { :cross(member, 57) } else { :breathe(member) }
 }
 
@@ -284,23 +284,18 @@ test "each of two fingers does what it would alone, even on one singer, unless i
   tab = conduct()
   tab.resize(844, 390)
   semitone = tab.bounding_box(css("#risers")).height / 41.0
-  for gestures in Gesture.all.flat_map(first => Gesture.all.map(second => [first, second])) {
+  for touches in Touch.all.flat_map(first => Touch.all.map(second => [first, second])) {
     starts = List.filled_by(2, index => touch(tab, members[index], index + 1))
     for index, (x, y) in starts {
-      if gestures[index] == :tap { continue }
-      tab.finger_move(
-        css("#risers"),
-        x,
-        y - gestures[index].semitones * semitone,
-        finger: index + 1,
-      )
+      if touches[index] == :tap { continue }
+      tab.finger_move(css("#risers"), x, y - touches[index].semitones * semitone, finger: index + 1)
     }
 
     // A cue that's given twice at once is followed once.
     var meant = List<Cue>()
     for index in order {
       tab.finger_up(finger: index + 1)
-      cue = gestures[index].meaning(members[index])
+      cue = touches[index].meaning(members[index])
       if not meant.has(cue) { meant.push(cue) }
     }
 

@@ -4,9 +4,12 @@ import ../rules/samples { close, own }
 // Pulls Emil from B3 through points that are so many pixels right and up. C4 is a semitone above.
 fn drop(pixels_a_semitone: F64, path: [(F64, F64)]) -> Cue {
   choir = Choir(own("Close", close.repeat(2)))
-  var grip = Grip(:emil, note("B3"))
-  for (right, up) in path { grip.pull(choir, right, up, 41.0 * pixels_a_semitone) }
-  grip.cue(choir)
+  var held = Gesture(1, :emil, Point { x: 0.0, y: 0.0 })
+  for (right, up) in path {
+    held.move_to(Point { x: right, y: -up }, choir, 41.0 * pixels_a_semitone)
+  }
+
+  held.cue(choir)
 }
 
 test "a click may slide ten pixels toward the next string, and forty to the side" {
