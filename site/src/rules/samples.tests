@@ -10,7 +10,7 @@ pub const amen = "D: D3 A3 F#4 D5 p\nG/D: D3 B3 G4 D5 mp"
 pub const cadence = "C: C3 G3 E4 - C5 p\nC7: C3 G3 E4 Bb4 C5 p\nF: F2 A3 F4 - C5 p"
 pub const thunder = "G: G2 G3 D4 B4 fff\nEm/G: G2 G3 E4 B4 mf"
 pub const thirteenth = "Gm13(no b13): G2 D3 A3 Bb3 D4 E4 F4 A4 C5 D5 ff\n"
-pub const close = "Cmaj7: C3 G3 B3 C4 E4 G4 p\n"
+pub const major_seventh = "Cmaj7: C3 G3 B3 C4 E4 G4 p\n"
 pub const ending = "C7: C3 G3 E4 Bb4 C5 p\nF: F2 A3 F4 - C5 p"
 pub const drone = "X: G3 D4 p\nX: G3 D4 p"
 pub const ninth = "F: F2 C3 A3 - F4 p\nF9: F2 C3 A3 F4 G4 p"

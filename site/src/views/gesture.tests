@@ -1,9 +1,9 @@
 import ../rules/pitch { note }
-import ../rules/samples { close, own }
+import ../rules/samples { major_seventh, own }
 
 // Pulls Emil from B3 through points that are so many pixels right and up. C4 is a semitone above.
 fn drop(pixels_a_semitone: F64, path: [(F64, F64)]) -> Cue {
-  choir = Choir(own("Close", close.repeat(2)))
+  choir = Choir(own("One chord", major_seventh.repeat(2)))
   var held = Gesture(1, :emil, Point { x: 0.0, y: 0.0 })
   for (right, up) in path {
     held.move_to(Point { x: right, y: -up }, choir, 41.0 * pixels_a_semitone)
