@@ -86,6 +86,23 @@ test "a piece that another tab deletes is sung to its end, and doesn't come back
   expect tab.texts(css(".piece strong")) == ["Evensong", "Aurora", "The Great Vault"]
 }
 
+test "another tab's edit changes the first screen, but not a performance or whose best it is" {
+  set_time_limit(120s)
+  tab = open_with([("Amen", amen)])
+  other = open_tab("/")
+  tab.click("Begin")
+  other.click("Edit Amen")
+  other.type("Chords", amen.replace("F#4", "Gb4"))
+  other.click("Save")
+  wait(1s)
+  for button in ["Finish", "Conduct again"] { tab.click(button) }
+  wait(2s)
+  expect tab.texts(css(".note")) == ["D3", "A3", "F♯4", "D5"]
+  for button in ["Finish", "Pieces"] { tab.click(button) }
+  expect tab.texts(css(".note")) == ["D3", "A3", "G♭4", "D5"]
+  expect tab.texts(css(".piece[aria-pressed=true] small")) == ["Yours · best 0:02"]
+}
+
 test "a ring of more than eight shows the present chord, and the seven after it" {
   set_time_limit(120s)
   tab = open_with([("Nine", List.filled_by(9, index => "{index + 1}: C3 E4 p").join("\n"))])

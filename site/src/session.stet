@@ -2,11 +2,12 @@
 import ./audio/speakers { Speakers }
 import ./audio/synth { Hearing }
 import ./bests
+import ./choice
 import ./knocks
 import ./latest
 import ./metronome { Metronome }
 import ./my_pieces
-import ./rules/choir { Cue }
+import ./rules/choir { Choir, Cue }
 import ./rules/chord { Chord }
 import ./rules/coach { advise, ticks_between_cues }
 import ./rules/holes { Hole }
@@ -20,10 +21,9 @@ pub type Conductor = player | coach | friend
 pub var phase = Phase.choosing
 pub var conductor = Conductor.player
 pub var is_new_best = false
-pub var performance = Recording(:evensong)
 
-// Which of the player's saved pieces is being performed, if it's one of them.
-pub var saved_id: Int? = none
+// The latest performance to be begun or opened. The first screen doesn't show it.
+pub var performance = Recording(:evensong)
 
 // The chord that a fresh choir is singing by itself, for someone who's writing a piece.
 var audition: Chord? = none
@@ -37,7 +37,11 @@ pub live takes_cues = @phase == :conducting and @conductor == :player
 pub live is_sounding = @phase is :conducting | :replaying
 
 // The choir that's seen and heard.
-pub live on_stage = if @is_over { @performance.choir_at(@playhead) } else { @performance.choir }
+pub live on_stage = match @phase {
+  :choosing => Choir(choice.piece)
+  :conducting | :paused => @performance.choir
+  :reviewing | :replaying => @performance.choir_at(@playhead)
+}
 
 live singing = if @is_sounding {
   Hearing(@on_stage)
@@ -49,19 +53,24 @@ live singing = if @is_sounding {
 
 live hearing = Hearing { ..@singing, knocks: knocks.count }
 
-pub fn choose(piece: Piece, id: Int?) {
-  @phase = :choosing
-  @saved_id = id
-  @performance = Recording(piece)
-  @playhead = 0
-  @is_new_best = false
-}
+pub fn show_pieces() { @phase = :choosing }
 
+// Begins the piece that's on the stage, which is the chosen one, or the one that's being reviewed.
 pub fn begin(who: Conductor) {
   Speakers.wake()
-  choose(@performance.choir.piece, @saved_id)
-  @conductor = who
-  @phase = :conducting
+  load(Recording(@on_stage.piece), who, :conducting)
+}
+
+pub fn review(take recording: Recording, who: Conductor) {
+  pause()
+  choice.choose_card_of(recording.choir.piece)
+  load(recording, who, :reviewing)
+}
+
+fn load(take recording: Recording, who: Conductor, next: Phase) {
+  @playhead = 0
+  @is_new_best = false
+  (@performance, @conductor, @phase) = (recording, who, next)
 }
 
 pub action try_chord(chord: Chord) {
@@ -123,23 +132,7 @@ fn save() {
 // A piece that isn't saved has no card to keep a best on.
 fn offer_best(piece: Piece, ticks: Int) -> Bool {
   :own(score) = piece else return bests.offer(piece, ticks)
-  @saved_id is some(id) and my_pieces.offer(id, score.value, ticks)
-}
-
-pub fn review(take recording: Recording, who: Conductor) {
-  pause()
-  choose(recording.choir.piece, @saved_id)
-  @performance = recording
-  match_to_saved()
-  @conductor = who
-  @phase = :reviewing
-}
-
-// Finds the saved piece that's identical to this one. Of several, it stays with the one that's
-// chosen.
-pub fn match_to_saved() {
-  copies = my_pieces.copies_of(@performance.choir.piece)
-  if not copies.any(id => some(id) == @saved_id) { @saved_id = copies.first() }
+  choice.saved_id is some(id) and my_pieces.offer(id, score.value, ticks)
 }
 
 fn let_coach_conduct() {
@@ -228,14 +221,11 @@ task sing {
   Speakers.play(@hearing)
 }
 
-// The first screen always has the piece of one of its cards, whatever any tab edits or deletes.
-task follow_saved_piece {
-  run while @phase == :choosing
-  restart on my_pieces.all
+// The first screen always has a card chosen, whatever any tab deletes.
+task leave_deleted_piece {
+  run while @phase == :choosing and choice.is_deleted
 
-  if @performance.choir.piece is not :own(_) { return }
-  saved = my_pieces.get(@saved_id)
-  choose(saved?.piece() else :evensong, saved?.id)
+  choice.choose_first()
 }
 
 task pause_when_hidden {

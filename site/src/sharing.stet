@@ -2,6 +2,7 @@
 import browser
 import router
 import widgets/toasts
+import ./choice
 import ./my_pieces
 import ./rules/link
 import ./session
@@ -9,7 +10,7 @@ import ./session
 pub live can_share = session.performance.length() <= link.longest_link_ticks
 
 pub live can_keep = session.performance.choir.piece is :own(_)
-  and (session.conductor == :friend or my_pieces.get(session.saved_id) is none)
+  and (session.conductor == :friend or my_pieces.get(choice.saved_id) is none)
 
 live fragment = router.fragment()
 
@@ -38,7 +39,7 @@ pub fn keep_piece() {
     toasts.show("It's now among your pieces.", kind: :success)
   }
 
-  session.match_to_saved()
+  choice.choose_card_of(piece)
 }
 
 task open_link {

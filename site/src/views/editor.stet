@@ -1,5 +1,6 @@
 // The screen on which a piece is written, with what's wrong with it as it's typed.
 import icons { Icon }
+import ../choice
 import ../my_pieces
 import ../rules/draft { Draft }
 import ../rules/notation { write_chords }
@@ -39,7 +40,7 @@ fn save() {
   // The page holds a piece that the browser wouldn't store, so another try has to replace it.
   @edited_id = id
   if my_pieces.has_failed { return }
-  session.choose(:own(Frozen.of(written)), id)
+  choice.choose(:saved(id))
   close()
 }
 

@@ -3,6 +3,7 @@ import icons { Icon }
 import widgets/dialog
 import widgets/toasts
 import ../bests
+import ../choice { Card }
 import ../latest
 import ../my_pieces
 import ../rules/pieces { Piece, built_in, star_ticks }
@@ -34,14 +35,12 @@ pub view Program() {
         if latest.is_kept {
           <button class="ghost" on.click={hear_latest()}>"Hear your last"</button>
         }
-        <button class="ghost" on.click={editor.start_from(session.on_stage.piece)}>
-          "Write your own"
-        </button>
+        <button class="ghost" on.click={editor.start_from(choice.piece)}>"Write your own"</button>
       </div>
     </div>
     <div class="pieces" role="group" aria-label="Piece" tabindex="-1">
       for piece in built_in key piece.name {
-        <PieceCard piece={piece} best={bests.longest(piece)}/>
+        <PieceCard card={:built_in(piece)} piece={piece} best={bests.longest(piece)}/>
       }
       for saved in my_pieces.all { <SavedCard saved={saved}/> }
     </div>
@@ -69,7 +68,7 @@ action ask_to_delete(saved: SavedPiece) {
 
 view SavedCard(saved: SavedPiece) {
   <div class="saved">
-    <PieceCard piece={saved.piece()} saved_id={saved.id} best={saved.best}/>
+    <PieceCard card={:saved(saved.id)} piece={saved.piece()} best={saved.best}/>
     <div class="tools">
       <button
         class="ghost icon small"
@@ -89,14 +88,14 @@ view SavedCard(saved: SavedPiece) {
   </div>
 }
 
-view PieceCard(piece: Piece, saved_id: Int? = none, best: Int) {
+view PieceCard(card: Card, piece: Piece, best: Int) {
   (level, blurb) = billing(piece)
 
   <button
-    id={if saved_id is some(id) { "saved-{id}" } else { "piece-{piece.name}" }}
+    id={if card is :saved(id) { "saved-{id}" } else { "piece-{piece.name}" }}
     class="plain piece"
-    aria-pressed={piece == session.on_stage.piece and saved_id == session.saved_id}
-    on.click={session.choose(piece, saved_id)}
+    aria-pressed={card == choice.card}
+    on.click={choice.choose(card)}
   >
     <strong>{piece.title()}</strong>
     <span class="blurb">{blurb}</span>

@@ -70,9 +70,7 @@ view Verdict(performance: Recording) {
           <Icon name={icons.link}/>"Copy link"
         </button>
       }
-      <button class="ghost" on.click={session.choose(performance.choir.piece, session.saved_id)}>
-        "Pieces"
-      </button>
+      <button class="ghost" on.click={session.show_pieces()}>"Pieces"</button>
     </div>
   </div>
 }
