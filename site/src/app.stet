@@ -6,6 +6,7 @@ import ./audio/speakers { BrowserSpeakers, Speakers }
 import ./keys
 import ./knocks
 import ./my_pieces
+import ./replay
 import ./session
 import ./views/concert { Concert }
 import ./views/editor { Editor }
@@ -21,7 +22,7 @@ claim before my_pieces.remove(_) { dialog.confirm returned true }
 
 // Nothing goes round the claims in session.stet on what's heard.
 claim never uses Speakers.play except [session.sing]
-claim never uses knocks.add except [session.record_tick, session.resume, session.seek]
+claim never uses knocks.add_if_hole_opens except [session.record_tick, session.resume, replay.seek]
 
 view Page() {
   <main

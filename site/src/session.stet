@@ -7,13 +7,12 @@ import ./knocks
 import ./latest
 import ./metronome { Metronome }
 import ./my_pieces
+import ./replay
 import ./rules/choir { Choir, Cue }
 import ./rules/chord { Chord }
 import ./rules/coach { advise, ticks_between_cues }
-import ./rules/holes { Hole }
 import ./rules/pieces { Piece }
 import ./rules/recording { Recording }
-import ./rules/ticks { ticks_per_second }
 
 pub type Phase = choosing | conducting | paused | reviewing | replaying
 pub type Conductor = player | coach | friend
@@ -28,9 +27,6 @@ pub var performance = Recording(:evensong)
 // The chord that a fresh choir is singing by itself, for someone who's writing a piece.
 var audition: Chord? = none
 
-// The tick that the replay has reached.
-pub var playhead: Size = 0
-
 pub live is_under_way = @phase is :conducting | :paused
 pub live is_over = @phase is :reviewing | :replaying
 pub live takes_cues = @phase == :conducting and @conductor == :player
@@ -40,7 +36,7 @@ pub live is_sounding = @phase is :conducting | :replaying
 pub live on_stage = match @phase {
   :choosing => Choir(choice.piece)
   :conducting | :paused => @performance.choir
-  :reviewing | :replaying => @performance.choir_at(@playhead)
+  :reviewing | :replaying => @performance.choir_at(replay.playhead)
 }
 
 live singing = if @is_sounding {
@@ -68,7 +64,7 @@ pub fn review(take recording: Recording, who: Conductor) {
 }
 
 fn load(take recording: Recording, who: Conductor, next: Phase) {
-  @playhead = 0
+  replay.rewind()
   @is_new_best = false
   (@performance, @conductor, @phase) = (recording, who, next)
 }
@@ -105,11 +101,12 @@ pub fn play() {
 }
 
 fn resume() {
-  claim knocks.count == old knocks.count + knocks_due(@phase, @performance.holes, @playhead)
+  claim knocks.count == old knocks.count
+    + knocks.owed_by_replay(@phase == :replaying, @performance.holes, replay.playhead)
 
-  if @playhead == @performance.length() { @playhead = 0 }
+  if replay.is_at_end { replay.rewind() }
   @phase = if @is_over { :replaying } else { :conducting }
-  if @phase == :replaying { knock_if_hole_opens(@playhead) }
+  if @phase == :replaying { knocks.add_if_hole_opens(@performance, replay.playhead) }
 }
 
 pub fn toggle_pause() {
@@ -140,29 +137,6 @@ fn let_coach_conduct() {
   if advise(@performance.choir) is some(advice) { _ = @performance.give(advice.cue()) }
 }
 
-pub fn seek(tick: Int) {
-  claim knocks.count == old knocks.count + knocks_due(@phase, @performance.holes, @playhead)
-  claim @playhead == max(0, min(tick, @performance.length()))
-
-  @playhead = tick.clamp(0, @performance.length())
-  if @phase == :replaying { knock_if_hole_opens(@playhead) }
-}
-
-// A replay owes one knock as it reaches a tick at which listed holes open, however many they are.
-spec fn knocks_due(phase: Phase, holes: [Hole], tick: Int) -> Int {
-  if phase == :replaying and any hole in holes { hole.from == tick } { 1 } else { 0 }
-}
-
-fn knock_if_hole_opens(tick: Int) {
-  if @performance.opens_hole_at(tick) { knocks.add() }
-}
-
-// Plays from a little earlier, so that the ear knows what goes missing.
-pub fn hear_moment(tick: Int) {
-  seek(tick - 2 * ticks_per_second)
-  play()
-}
-
 fn pass_tick() {
   if @phase == :conducting {
     if @conductor == :coach { let_coach_conduct() }
@@ -181,16 +155,17 @@ fn record_tick() {
   @performance.advance()
 
   // Until a tick is over, another cue could cover its missing note, and there'd be no hole.
-  knock_if_hole_opens(@performance.length() - 1)
+  knocks.add_if_hole_opens(@performance, @performance.length() - 1)
 }
 
 fn replay_tick() {
   // A replay skips no tick, so it passes no hole by.
-  claim @playhead == min(old @playhead + 1, @performance.length())
-  claim knocks.count == old knocks.count + knocks_due(old @phase, @performance.holes, @playhead)
+  claim replay.playhead == min(old replay.playhead + 1, @performance.length())
+  claim knocks.count == old knocks.count
+    + knocks.owed_by_replay(old @phase == :replaying, @performance.holes, replay.playhead)
 
-  seek(@playhead + 1)
-  if @playhead == @performance.length() { @phase = :reviewing }
+  replay.seek(replay.playhead + 1)
+  if replay.is_at_end { @phase = :reviewing }
 }
 
 task keep_time {
@@ -212,7 +187,7 @@ task sing {
   claim before Speakers.play(played) {
     played.knocks == knocks.count and match @phase {
       :conducting => played.is_of(@performance.choir)
-      :replaying => @performance.sung_at(@playhead) is some(choir) and played.is_of(choir)
+      :replaying => @performance.sung_at(replay.playhead) is some(choir) and played.is_of(choir)
       :choosing if @audition is some(chord) => played.is_fresh(chord)
       else => played.sounds.is_empty()
     }

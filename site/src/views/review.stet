@@ -1,5 +1,6 @@
 // The end of a performance: how it went, and the whole of it to hear again.
 import icons { Icon }
+import ../replay
 import ../rules/pieces { star_ticks }
 import ../rules/recording { Recording }
 import ../rules/ticks { clock_text }
@@ -13,8 +14,8 @@ pub view Review() {
   <Verdict performance={session.performance}/>
   <Timeline
     performance={session.performance}
-    playhead={session.playhead}
-    on.seek={session.seek(value)}
+    playhead={replay.playhead}
+    on.seek={replay.seek(value)}
   />
   <Transport/>
   <div class="encore">
@@ -24,7 +25,7 @@ pub view Review() {
         <HoleList
           piece={session.performance.choir.piece}
           holes={session.performance.holes}
-          on.hear={session.hear_moment(value)}
+          on.hear={replay.hear_moment(value)}
         />
       </div>
     }
@@ -85,7 +86,7 @@ view Transport() {
       }
     </button>
     <span id="place">
-      "{clock_text(session.playhead)} / {clock_text(session.performance.length())}"
+      "{clock_text(replay.playhead)} / {clock_text(session.performance.length())}"
     </span>
     <ul class="legend" aria-label="The timeline's colors">
       <li>"Sung"</li>

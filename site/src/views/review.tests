@@ -15,7 +15,7 @@ fn perform() -> BrowserTab {
   tab
 }
 
-// Each change in the singing. The knocks are timed in session.tests.
+// Each change in the singing. The knocks are timed in knocks.tests.
 fn all_heard() -> List<Hearing> {
   var changes = List<Hearing>()
   for call in Speakers.play.calls {

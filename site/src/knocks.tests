@@ -2,8 +2,10 @@
 import random
 import test_tabs { BrowserTab, css, open_tab, wait }
 import ./audio/listening { level, rate, record }
-import ./audio/synth { Synth }
+import ./audio/speakers { Speakers }
+import ./audio/synth { Hearing, Synth }
 import ./rules/link
+import ./rules/ticks { ticks_per_second }
 
 with test_tabs, Speakers = Tape {}
 
@@ -18,7 +20,7 @@ Tape is Speakers {
 }
 
 // While a frame runs, the test's clock still has the time of the frame before.
-fn listen(time: Duration) {
+fn run_for(time: Duration) {
   Speakers.clock_lag = one_tick
   wait(time)
   Speakers.clock_lag = 0s
@@ -58,7 +60,7 @@ test "each hole knocks, even if another is open or has only just closed" {
     ("evensong-260-180h72-0i72-0j72-40i64", 13s, [180, 200][..]),
   )
   open("/#{fragment}").click("Hear it again")
-  listen(length + 1s)
+  run_for(length + 1s)
   expect knocks_heard() == openings
 }
 
@@ -67,11 +69,11 @@ test "starting or resuming in the middle of a hole doesn't knock" {
   tab = open("/#evensong-800")
   tab.click("Hear the missing G2 at 0:33")
   expect tab.value("Place in the performance") == "631"
-  listen(35s - 31.55s)
+  run_for(35s - 31.55s)
   tab.click("Pause")
-  listen(1s)
+  run_for(1s)
   tab.click("Hear it again")
-  listen(6s)
+  run_for(6s)
   expect knocks_heard() == [671 - 631, 748 - 631 + 20]
 }
 
@@ -81,7 +83,7 @@ test "holes that open together share a knock, and one at the very start has one,
   tab = open("/#{fragment}")
   for _ in 0..2 {
     tab.click("Hear it again")
-    listen(5s)
+    run_for(5s)
   }
 
   expect knocks_heard() == [opening, 100 + opening]
@@ -92,11 +94,11 @@ test "while conducting, a hole knocks as its first tick is recorded, and not on 
   tab = open("/")
   tab.click("Begin")
   for keys in ["a", "p p", "k l"] {
-    listen(1s)
+    run_for(1s)
     for key in keys.split(' ') { tab.press(key) }
   }
 
-  listen(3s)
+  run_for(3s)
   tab.click("Finish")
   expect tab.texts(css("tbody button")) == ["0:01", "0:03"]
   expect knocks_heard() == [20 + 1, 60 + 1]
@@ -106,7 +108,7 @@ test "a note that's covered within the tick isn't a hole, and doesn't knock" {
   tab = open("/")
   tab.click("Begin")
   for key in ["a", "shift+b", "down"] { tab.press(key) }
-  listen(1s)
+  run_for(1s)
   tab.click("Finish")
   expect tab.is_visible("Whole, as far as it went")
   expect knocks_heard() == []
@@ -116,7 +118,7 @@ test "holes that pass within one slow frame still knock one by one" {
   tab = open("/#evensong-20-5a48-1a41-1a48-1a41")
   tab.set_frame_rate(5)
   tab.click("Hear it again")
-  listen(1s)
+  run_for(1s)
   expect tab.is_visible("Held, with 2 holes") and knocks_heard().size == 2
 }
 
@@ -125,9 +127,9 @@ test "a hole that opens just as the chord falls apart knocks" {
   tab = open("/")
   tab.click("Begin")
   for key in ["shift+a", "up"] { tab.press(key) }
-  listen(one_tick * 199)
+  run_for(one_tick * 199)
   for key in ["k", "l"] { tab.press(key) }
-  listen(1s)
+  run_for(1s)
   expect tab.texts(css("tbody button")) == ["0:00", "0:09"]
   expect knocks_heard() == [0 + 1, 199 + 1]
 }
@@ -150,11 +152,11 @@ fn perform(tab: BrowserTab, moves: [(Gap, Move)]) -> Recording {
   tab.click("Begin")
   for key in ["shift+k", "down"] { tab.press(key) }
   for (gap, move) in moves + [(1, Move.abe_leaves)] {
-    listen(one_tick * gap)
+    run_for(one_tick * gap)
     for key in move.keys.split(' ') { tab.press(key) }
   }
 
-  listen(one_tick * 4)
+  run_for(one_tick * 4)
   tab.click("Finish")
   tab.click("Copy link")
   address = tab.copied() else panic("the link should be copied")
@@ -169,7 +171,7 @@ fn expect_knocks_at_openings(moves: [(Gap, Move)], controls: [(Gap, Control)]) {
   var now = length, place = 0, is_playing = false
   for (gap, control) in [(1, Control.play_or_pause)] + controls {
     for _ in 0..=gap {
-      listen(one_tick)
+      run_for(one_tick)
       now += 1
       if not is_playing { continue }
       place += 1
