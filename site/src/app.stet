@@ -8,6 +8,7 @@ import ./knocks
 import ./my_pieces
 import ./replay
 import ./session
+import ./soundtrack
 import ./views/concert { Concert }
 import ./views/editor { Editor }
 import ./views/help { Help }
@@ -20,8 +21,8 @@ with Speakers = BrowserSpeakers {}
 // A piece is deleted only after a yes.
 claim before my_pieces.remove(_) { dialog.confirm returned true }
 
-// Nothing goes round the claims in session.stet on what's heard.
-claim never uses Speakers.play except [session.sing]
+// Nothing goes round the claims that these functions make on what's heard.
+claim never uses Speakers.play except [soundtrack.play]
 claim never uses knocks.add_if_hole_opens except [session.record_tick, session.resume, replay.seek]
 
 view Page() {

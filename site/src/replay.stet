@@ -19,6 +19,16 @@ pub fn seek(tick: Int) {
   if session.phase == :replaying { knocks.add_if_hole_opens(session.performance, @playhead) }
 }
 
+// Lets one tick pass.
+pub fn advance() {
+  // A replay skips no tick, so it passes no hole by.
+  claim @playhead == min(old @playhead + 1, session.performance.length())
+  claim knocks.count == old knocks.count
+    + knocks.owed_by_replay(session.phase == :replaying, session.performance.holes, @playhead)
+
+  seek(@playhead + 1)
+}
+
 // Plays from a little earlier, so that the ear knows what goes missing.
 pub fn hear_moment(tick: Int) {
   seek(tick - 2 * ticks_per_second)

@@ -1,17 +1,13 @@
-// The performance that's being conducted, or heard again.
+// The performance that's being conducted or heard again, the phase that it's in, and its clock.
 import ./audio/speakers { Speakers }
-import ./audio/synth { Hearing }
 import ./bests
 import ./choice
 import ./knocks
 import ./latest
 import ./metronome { Metronome }
-import ./my_pieces
 import ./replay
 import ./rules/choir { Choir, Cue }
-import ./rules/chord { Chord }
 import ./rules/coach { advise, ticks_between_cues }
-import ./rules/pieces { Piece }
 import ./rules/recording { Recording }
 
 pub type Phase = choosing | conducting | paused | reviewing | replaying
@@ -24,9 +20,6 @@ pub var is_new_best = false
 // The latest performance to be begun or opened. The first screen doesn't show it.
 pub var performance = Recording(:evensong)
 
-// The chord that a fresh choir is singing by itself, for someone who's writing a piece.
-var audition: Chord? = none
-
 pub live is_under_way = @phase is :conducting | :paused
 pub live is_over = @phase is :reviewing | :replaying
 pub live takes_cues = @phase == :conducting and @conductor == :player
@@ -38,16 +31,6 @@ pub live on_stage = match @phase {
   :conducting | :paused => @performance.choir
   :reviewing | :replaying => @performance.choir_at(replay.playhead)
 }
-
-live singing = if @is_sounding {
-  Hearing(@on_stage)
-} else if @phase == :choosing and @audition is some(chord) {
-  Hearing.fresh(chord)
-} else {
-  Hearing {}
-}
-
-live hearing = Hearing { ..@singing, knocks: knocks.count }
 
 pub fn show_pieces() { @phase = :choosing }
 
@@ -67,18 +50,6 @@ fn load(take recording: Recording, who: Conductor, next: Phase) {
   replay.rewind()
   @is_new_best = false
   (@performance, @conductor, @phase) = (recording, who, next)
-}
-
-pub action try_chord(chord: Chord) {
-  restart if running
-
-  Speakers.wake()
-  @audition = chord
-
-  // The first sound takes a moment to come, which mustn't be taken out of the two seconds.
-  await until not speakers.is_starting
-  await sleep(2s)
-  @audition = none
 }
 
 pub fn give(cue: Cue) {
@@ -122,14 +93,8 @@ pub fn finish() {
 // This is done whenever the conducting stops, since a pause may turn out to be the end.
 fn save() {
   if @conductor != :player or @performance.length() == 0 { return }
-  if offer_best(@performance.choir.piece, @performance.longest_unbroken) { @is_new_best = true }
+  if bests.offer(@performance, choice.saved_id) { @is_new_best = true }
   latest.keep(@performance)
-}
-
-// A piece that isn't saved has no card to keep a best on.
-fn offer_best(piece: Piece, ticks: Int) -> Bool {
-  :own(score) = piece else return bests.offer(piece, ticks)
-  choice.saved_id is some(id) and my_pieces.offer(id, score.value, ticks)
 }
 
 fn let_coach_conduct() {
@@ -143,7 +108,8 @@ fn pass_tick() {
     record_tick()
     if @performance.has_fallen_apart() { finish() }
   } else if @phase == :replaying {
-    replay_tick()
+    replay.advance()
+    if replay.is_at_end { @phase = :reviewing }
   }
 }
 
@@ -158,16 +124,6 @@ fn record_tick() {
   knocks.add_if_hole_opens(@performance, @performance.length() - 1)
 }
 
-fn replay_tick() {
-  // A replay skips no tick, so it passes no hole by.
-  claim replay.playhead == min(old replay.playhead + 1, @performance.length())
-  claim knocks.count == old knocks.count
-    + knocks.owed_by_replay(old @phase == :replaying, @performance.holes, replay.playhead)
-
-  replay.seek(replay.playhead + 1)
-  if replay.is_at_end { @phase = :reviewing }
-}
-
 task keep_time {
   run while @is_sounding
 
@@ -176,24 +132,6 @@ task keep_time {
     due = await beat.next_frame()
     for _ in 0..due { pass_tick() }
   }
-}
-
-task sing {
-  restart on @hearing
-
-  // The speakers get the choir as it's singing or as it sang, or else the chord that's being tried,
-  // and every knock that has come due.
-  claim Speakers.play called
-  claim before Speakers.play(played) {
-    played.knocks == knocks.count and match @phase {
-      :conducting => played.is_of(@performance.choir)
-      :replaying => @performance.sung_at(replay.playhead) is some(choir) and played.is_of(choir)
-      :choosing if @audition is some(chord) => played.is_fresh(chord)
-      else => played.sounds.is_empty()
-    }
-  }
-
-  Speakers.play(@hearing)
 }
 
 // The first screen always has a card chosen, whatever any tab deletes.

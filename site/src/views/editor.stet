@@ -1,13 +1,13 @@
 // The screen on which a piece is written, with what's wrong with it as it's typed.
 import icons { Icon }
 import ../choice
+import ../listen
 import ../my_pieces
 import ../rules/draft { Draft }
 import ../rules/notation { write_chords }
 import ../rules/pieces { Piece }
 import ../rules/score
 import ../rules/shelf { SavedPiece }
-import ../session
 import ./primer { Primer }
 
 // These aren't the view's own, so that the text outlasts a link that's opened meanwhile.
@@ -99,7 +99,7 @@ view ChordField() {
           class="ghost small"
           aria-label="Listen to {chord.name}, line {line.number}"
           style.top="{2 * (line.number - 1)}rem"
-          on.click={session.try_chord(chord)}
+          on.click={listen.start(chord)}
         >
           <Icon name={icons.volume_2}/><span class="wide-only">"Listen"</span>
         </button>
