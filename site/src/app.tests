@@ -1,5 +1,5 @@
 import test_tabs { becomes_true, css, open_tab, wait }
-import ./helpers { FakeSpeakers, conduct, heard, singer }
+import ./helpers { FakeSpeakers, conduct, heard, knocks_due, singer }
 
 with test_tabs, Speakers = FakeSpeakers {}
 
@@ -21,7 +21,7 @@ test "a lone singer's breath breaks their string" {
   expect tab.texts(css(".string.broken")) == ["F2"]
   expect heard().sounds[..2] == [:breath, :tone(48, 0)]
   wait(0.2s)
-  expect heard().knocks == 1
+  expect knocks_due() == 1
 }
 
 // C, A and F are none, three and eleven fifths above C.

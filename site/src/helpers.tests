@@ -38,9 +38,11 @@ pub data FakeSpeakers {}
 pub FakeSpeakers is Speakers {
   fn wake(self) {}
 
-  fn play(self, _hearing: Hearing) {}
+  fn play(self, _hearing: Hearing, _knocks_due: Int) {}
 }
 
 pub fn heard() -> Hearing { Speakers.play.calls.last()?.args.hearing else Hearing {} }
+
+pub fn knocks_due() -> Int { Speakers.play.calls.last()?.args.knocks_due else 0 }
 
 pub fn singer(member: Member) -> Text { css("#singer-{member.name}") }

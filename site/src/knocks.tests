@@ -11,12 +11,15 @@ with test_tabs, Speakers = Tape {}
 
 const one_tick = 1s / ticks_per_second
 
-shared type Tape { played: List<(Moment, Hearing)> = [], clock_lag: Duration = 0s }
+// `played` has the time of each call, and how many knocks had come due by then.
+shared type Tape { played: List<(Moment, Int)> = [], clock_lag: Duration = 0s }
 
 Tape is Speakers {
   fn wake(self) {}
 
-  fn play(edit self, hearing: Hearing) { @played.push((Clock.now() + @clock_lag, hearing)) }
+  fn play(edit self, _hearing: Hearing, knocks_due: Int) {
+    @played.push((Clock.now() + @clock_lag, knocks_due))
+  }
 }
 
 // While a frame runs, the test's clock still has the time of the frame before.
@@ -30,10 +33,11 @@ fn run_for(time: Duration) {
 // when the page was opened.
 fn knocks_heard() -> List<Int> {
   var synth = Synth(rate), found = List<Int>()
-  var (next, tick, now) = (0, 0, Speakers.played[0].0)
+  var (next, given, tick, now) = (0, 0, 0, Speakers.played[0].0)
   while now <= Clock.now() {
-    while Speakers.played.get(next) is some((at, hearing)) and at <= now {
-      synth.play(Hearing { ..hearing, sounds: [] })
+    while Speakers.played.get(next) is some((at, due)) and at <= now {
+      synth.knock(due - given)
+      given = due
       next += 1
     }
 

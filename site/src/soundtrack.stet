@@ -6,7 +6,7 @@ import ./listen
 import ./replay
 import ./session
 
-live singing = if session.is_sounding {
+live hearing = if session.is_sounding {
   Hearing(session.on_stage)
 } else if session.phase == :choosing and listen.chord is some(chord) {
   Hearing.fresh(chord)
@@ -14,16 +14,14 @@ live singing = if session.is_sounding {
   Hearing {}
 }
 
-live hearing = Hearing { ..@singing, knocks: knocks.count }
-
 task play {
-  restart on @hearing
+  restart on @hearing, knocks.count
 
   // The speakers get the choir as it's singing or as it sang, or else the chord of "Listen", and
   // every knock that has come due.
   claim Speakers.play called
-  claim before Speakers.play(played) {
-    played.knocks == knocks.count and match session.phase {
+  claim before Speakers.play(played, knocks_due) {
+    knocks_due == knocks.count and match session.phase {
       :conducting => played.is_of(session.performance.choir)
       :replaying => session.performance.sung_at(replay.playhead) is some(choir) and played.is_of(choir)
       :choosing if listen.chord is some(chord) => played.is_fresh(chord)
@@ -31,5 +29,5 @@ task play {
     }
   }
 
-  Speakers.play(@hearing)
+  Speakers.play(@hearing, knocks.count)
 }

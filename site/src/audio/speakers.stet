@@ -9,7 +9,9 @@ const latest_knock = 0.5s
 pub port Speakers {
   // A browser allows sound only after a click or a key press, so call this from one.
   wake()
-  play(hearing: Hearing)
+
+  // `knocks_due` counts all that have come due since the page opened, so none is lost between calls.
+  play(hearing: Hearing, knocks_due: Int)
 }
 
 pub data BrowserSpeakers {}
@@ -17,11 +19,12 @@ pub data BrowserSpeakers {}
 pub BrowserSpeakers is Speakers {
   fn wake(self) { wake_audio() }
 
-  fn play(self, hearing: Hearing) { set_wanted(hearing) }
+  fn play(self, hearing: Hearing, knocks_due: Int) { set_wanted(hearing, knocks_due) }
 }
 
 var audio: AudioContext? = none
 var wanted = Hearing {}
+var knocks_seen = 0
 
 // When each knock came due, for those that the synthesizer hasn't been given yet.
 var waiting_knocks = List<MonotonicTime>()
@@ -38,9 +41,9 @@ var has_synth = false
 pub live is_audible = @is_running and @has_synth
 pub live is_starting = @audio is not none and not @is_audible and not @is_unavailable
 
-fn set_wanted(hearing: Hearing) {
-  for _ in @wanted.knocks..hearing.knocks { @waiting_knocks.push(Clock.monotonic()) }
-  @wanted = hearing
+fn set_wanted(hearing: Hearing, knocks_due: Int) {
+  for _ in @knocks_seen..knocks_due { @waiting_knocks.push(Clock.monotonic()) }
+  (@wanted, @knocks_seen) = (hearing, knocks_due)
 }
 
 fn take_timely_knocks() -> Int {
@@ -88,12 +91,14 @@ task run_synth {
 
   node.connect(context.destination)
   @has_synth = true
-  var knocks = 0
   loop {
-    if @is_running { knocks += take_timely_knocks() }
-    (given, was_running) = (@wanted, @is_running)
-    hearing = Hearing { ..given, knocks }
-    await synth.run((edit it) => it.play(hearing))
-    await until @wanted != given or @is_running != was_running
+    knocks = if @is_running { take_timely_knocks() } else { 0 }
+    (hearing, seen, was_running) = (@wanted, @knocks_seen, @is_running)
+    await synth.run((edit it) => {
+      it.play(hearing)
+      it.knock(knocks)
+    })
+
+    await until @wanted != hearing or @knocks_seen != seen or @is_running != was_running
   }
 }

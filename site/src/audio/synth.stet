@@ -1,28 +1,22 @@
 // The sound of the whole choir in its hall.
-import math { tau }
 import ../rules/choir { Choir }
 import ../rules/chord { Chord }
 import ../rules/members { Member }
 import ../rules/singer { Loudness, Sound }
 import ./airflow { Balance }
 import ./hall { Hall }
+import ./knocker { Knocker }
 import ./voice { Voice, falter_ticks }
 
 const master_volume = 0.17
-const knock_seconds = 0.3
 const fade_seconds = 0.02
 
-// Knocks that arrive together, as after a slow frame, are sounded this many seconds apart.
-const knock_spacing = 0.05
-
-// All that there is to hear at one moment. With no sounds, the choir is silent. `knocks` counts all
-// that have come due since the page opened, so that none is lost if a Hearing is skipped.
+// All that there is to hear at one moment. With no sounds, the choir is silent.
 // `faltered` is the singers who tired a while ago, and mustn't warn again after a pause or a jump.
 // An audition is the chord of "Listen", which doesn't carry on from what was sung before.
 pub data Hearing {
   sounds: List<Sound> = [],
   loudness: Loudness = :p,
-  knocks: Int = 0,
   faltered: List<Member> = [],
   is_audition: Bool = false,
 }
@@ -78,8 +72,7 @@ pub type Synth {
   fade: F64 = 0.0,
   hall: Hall,
   hearing: Hearing = Hearing {},
-  knocks_begun: Int = 0,
-  knock_age: F64 = knock_seconds,
+  knocker: Knocker,
 }
   // Each singer has a voice of their own, which holds the sound that it was last given.
   claim @voices.size == 12
@@ -88,13 +81,16 @@ pub type Synth {
   }
 
 pub fn Synth.new(rate: F64) -> Synth {
-  Synth { rate, voices: Member.all.map(member => Voice(member, rate)), hall: Hall(rate) }
+  Synth {
+    rate,
+    voices: Member.all.map(member => Voice(member, rate)),
+    hall: Hall(rate),
+    knocker: Knocker(rate),
+  }
 }
 
 pub fn Synth.play(edit self, hearing: Hearing) {
-  claim @hearing == hearing
-    and @knocks_begun == old @knocks_begun
-    and identical(@knock_age, old @knock_age)
+  claim @hearing == hearing and identical(@knocker, old @knocker)
 
   // A singer who has only just tired begins their warning, unless they were sounding tired already.
   claim every choir: Choir {
@@ -140,13 +136,20 @@ pub fn Synth.play(edit self, hearing: Hearing) {
   @hearing = hearing
 }
 
+pub fn Synth.knock(edit self, times: Int) {
+  claim @knocker.owed == old @knocker.owed + times and identical(@knocker.age, old @knocker.age)
+  claim @hearing == old @hearing
+
+  @knocker.owe(times)
+}
+
 // Fills a silent block with stereo samples, left and right in turn.
 pub fn Synth.fill(edit self, edit block: [F32]) {
   claim @hearing == old @hearing
 
   // Each knock that's owed is begun, once the last has had its moment, and no other is.
-  spec is_due = old @knocks_begun < old @hearing.knocks and old @knock_age >= 0.05
-  claim @knocks_begun == old @knocks_begun + if is_due { 1 } else { 0 }
+  spec is_due = old @knocker.owed > 0 and old @knocker.age >= 0.05
+  claim @knocker.owed == old @knocker.owed - if is_due { 1 } else { 0 }
 
   @fade_out(edit block)
   balance = Balance(@voices.map(voice => voice.airflow()))
@@ -154,7 +157,7 @@ pub fn Synth.fill(edit self, edit block: [F32]) {
     voice.add_to(edit block, @hearing.loudness, balance: balance)
   }
 
-  @add_knock(edit block)
+  @knocker.add_to(edit block)
   @hall.add_to(edit block)
   for edit sample in block { sample = F32(soften(F64(sample) * master_volume)) }
 }
@@ -166,23 +169,6 @@ fn Synth.fade_out(edit self, edit block: [F32]) {
   for edit sample in block {
     @fade = max(0.0, @fade - 0.5 / (fade_seconds * @rate))
     sample *= F32(@fade)
-  }
-}
-
-// A wooden knock marks the moment that a hole opens.
-fn Synth.add_knock(edit self, edit block: [F32]) {
-  if @knocks_begun < @hearing.knocks and @knock_age >= knock_spacing {
-    @knocks_begun += 1
-    @knock_age = 0.0
-  }
-
-  for frame in 0..block.size / 2 {
-    if @knock_age >= knock_seconds { return }
-    wood = (tau * 185.0 * @knock_age).sin() + 0.6 * (tau * 830.0 * @knock_age).sin()
-    sample = F32(2.0 * wood * (-35.0 * @knock_age).exp())
-    block[2 * frame] += sample
-    block[2 * frame + 1] += sample
-    @knock_age += 1.0 / @rate
   }
 }
 

@@ -264,7 +264,8 @@ test "a hole opens with a knock, and its note drops out of the sound" {
   var synth = Synth(rate), choir = Choir(:evensong)
   whole = listen(edit synth, Hearing(choir))
   expect choir.follow(:breathe(:abe))
-  opened = Hearing { ..Hearing(choir), knocks: 1 }
+  opened = Hearing(choir)
+  synth.knock(1)
   expect level(listen(edit synth, opened, after: 0.0, length: 0.03)) > 1.5 * level(whole)
   broken = listen(edit synth, opened, after: 0.5)
   expect power_at(broken, hertz(41.0)) < power_at(whole, hertz(41.0)) / 30.0

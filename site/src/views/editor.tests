@@ -1,7 +1,7 @@
 import test_tabs { BrowserTab, css, open_tab, wait }
 import ../audio/speakers { Speakers }
 import ../audio/synth { Hearing }
-import ../helpers { FakeSpeakers, heard, open_with, seats }
+import ../helpers { FakeSpeakers, heard, knocks_due, open_with, seats }
 import ../rules/singer { Sound }
 import ../rules/samples { amen, thunder }
 
@@ -123,7 +123,7 @@ test "a good chord is sung for two seconds while another is bad, and nothing is 
   expect heard() == Hearing { sounds, loudness: :mp, is_audition: true }
     and Speakers.wake.calls.size == 1
   wait(0.1s)
-  expect heard() == Hearing {}
+  expect heard() == Hearing {} and knocks_due() == 0
   expect ["pieces", "bests", "latest"].map(key => tab.stored(:local, key)) == before
 }
 
@@ -135,11 +135,11 @@ test "a chord is fff for the two seconds of Listen, in a performance and in its 
   sounds = [43, 55, 62, 71].flat_map(pitch => List.filled(3, Sound.tone(pitch, 0)))
   expect heard() == Hearing { sounds, loudness: :fff, is_audition: true }
   wait(0.1s)
-  expect heard() == Hearing {}
+  expect heard() == Hearing {} and knocks_due() == 0
   for (stop, start) in [("Cancel", "Begin"), ("Finish", "Hear it again")] {
     for button in [stop, start] { tab.click(button) }
     wait(0.6s)
-    expect heard() == Hearing { sounds, loudness: :fff }
+    expect heard() == Hearing { sounds, loudness: :fff } and knocks_due() == 0
     wait(0.6s)
   }
 }
@@ -154,5 +154,5 @@ test "a second Listen takes over for two seconds of its own, and a performance t
   for button in ["Cancel", css("#piece-evensong"), "Begin"] { tab.click(button) }
   expect heard().sounds[3] == :tone(48, 0)
   tab.click("Pause")
-  expect heard() == Hearing {}
+  expect heard() == Hearing {} and knocks_due() == 0
 }

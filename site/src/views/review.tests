@@ -1,7 +1,7 @@
 import test_tabs { BrowserTab, css, wait }
 import ../audio/speakers { Speakers }
 import ../audio/synth { Hearing }
-import ../helpers { FakeSpeakers, conduct, heard, singer }
+import ../helpers { FakeSpeakers, conduct, heard, knocks_due, singer }
 
 with test_tabs, Speakers = FakeSpeakers {}
 
@@ -19,7 +19,7 @@ fn perform() -> BrowserTab {
 fn all_heard() -> List<Hearing> {
   var changes = List<Hearing>()
   for call in Speakers.play.calls {
-    singing = Hearing { ..call.args.hearing, knocks: 0 }
+    singing = call.args.hearing
     if not singing.sounds.is_empty() and changes.last() != some(singing) { changes.push(singing) }
   }
 
@@ -53,7 +53,7 @@ test "the replay sounds just as the performance did, and stops at its end" {
   wait(9s)
 
   // The performance was cut off as its last tick began, so that one isn't in the recording.
-  expect first_time.size > 10 and heard().knocks == 2
+  expect first_time.size > 10 and knocks_due() == 2
   expect all_heard()[first_time.size..] == first_time[..first_time.size - 1]
   expect tab.is_visible("0:12 / 0:12") and heard().sounds.is_empty()
   tab.click("Hear it again")
@@ -103,9 +103,9 @@ test "each hole is listed, and plays from a little before it" {
   set_time_limit(120s)
   tab = perform()
   expect tab.texts(css("tbody tr:has(button)")) == ["0:03 F2 2.0 s Abe breathed"]
-  knocks_before = heard().knocks
+  knocks_before = knocks_due()
   tab.click("Hear the missing F2 at 0:03")
-  expect tab.is_visible("0:01 / 0:12") and heard().knocks == knocks_before
+  expect tab.is_visible("0:01 / 0:12") and knocks_due() == knocks_before
   wait(2.4s)
-  expect heard().knocks == knocks_before + 1
+  expect knocks_due() == knocks_before + 1
 }
