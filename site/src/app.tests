@@ -19,7 +19,7 @@ test "a lone singer's breath breaks their string" {
   expect tab.texts(css(".string .note")) == ["F2", "C3", "A3", "F4", "C5"]
   tab.click(singer(:abe))
   expect tab.texts(css(".string.broken")) == ["F2"]
-  expect heard().sounds[..2] == [:breath, :tone(48, 0)]
+  expect heard().sounds()[..2] == [:breath, :tone(48, 0)]
   wait(0.2s)
   expect knocks_due() == 1
 }
@@ -38,10 +38,10 @@ test "a singer who's left alone looks and sounds tired, and then gasps" {
   tab = conduct()
   wait(8.5s)
   expect tab.name_of(singer(:hana)) == "Hana, F4, tired"
-  expect heard().sounds[7] is :tone(65, 40..=45)
+  expect heard().sounds()[7] is :tone(65, 40..=45)
   wait(9s)
   expect tab.name_of(singer(:hana)) == "Hana, E4, gasping"
-  expect heard().sounds[7] == :gasp
+  expect heard().sounds()[7] == :gasp
 }
 
 test "a slow page still gives the speakers the start of a warning, and does so again in a replay" {
@@ -49,10 +49,10 @@ test "a slow page still gives the speakers the start of a warning, and does so a
   tab = conduct()
   tab.set_frame_rate(1)
   for buttons in [["Finish", "Hear it again"][..], []] {
-    expect becomes_true(40s, () => heard().sounds[7].mood() == :tired)
-    expect tab.name_of(singer(:hana)) == "Hana, F4, tired" and heard().faltered == []
+    expect becomes_true(40s, () => heard().sounds()[7].mood() == :tired)
+    expect tab.name_of(singer(:hana)) == "Hana, F4, tired" and heard() is :choir(_, _, [])
     wait(2s)
-    expect heard().faltered == [:hana]
+    expect heard() is :choir(_, _, [:hana])
 
     // The replay would otherwise have ended, and fallen silent, at that very tick.
     wait(1s)
@@ -75,7 +75,7 @@ test "leaving the tab pauses the choir, which takes no cues until it's resumed" 
   tab.hide()
   tab.show()
   wait(30s)
-  expect tab.is_disabled(singer(:hana)) and heard().sounds.is_empty()
+  expect tab.is_disabled(singer(:hana)) and heard() == :silence
   tab.press("h")
   tab.click("Resume")
   expect tab.is_enabled(singer(:hana)) and tab.name_of(singer(:hana)) == "Hana, F4, easy"
@@ -88,7 +88,7 @@ test "the choir waits while the help is read" {
   wait(30s)
   tab.click("Got it")
   tab.click("Carry on")
-  expect tab.name_of(singer(:hana)) == "Hana, F4, easy" and heard().sounds.size == 12
+  expect tab.name_of(singer(:hana)) == "Hana, F4, easy" and heard().sounds().size == 12
 }
 
 test "each screen fits a phone, and the list of holes isn't cut off" {

@@ -1,7 +1,7 @@
 import json
 import test_tabs { BrowserTab, css, open_tab }
+import ./audio/hearing { Hearing }
 import ./audio/speakers { Speakers }
-import ./audio/synth { Hearing }
 import ./rules/members { Member }
 import ./rules/score
 import ./rules/shelf { Shelf }
@@ -41,7 +41,7 @@ pub FakeSpeakers is Speakers {
   fn play(self, _hearing: Hearing, _knocks_due: Int) {}
 }
 
-pub fn heard() -> Hearing { Speakers.play.calls.last()?.args.hearing else Hearing {} }
+pub fn heard() -> Hearing { Speakers.play.calls.last()?.args.hearing else :silence }
 
 pub fn knocks_due() -> Int { Speakers.play.calls.last()?.args.knocks_due else 0 }
 

@@ -1,9 +1,10 @@
 // Listens for knocks in the samples that the page would send to the speakers.
 import random
 import test_tabs { BrowserTab, css, open_tab, wait }
+import ./audio/hearing { Hearing }
 import ./audio/listening { level, rate, record }
 import ./audio/speakers { Speakers }
-import ./audio/synth { Hearing, Synth }
+import ./audio/synth { Synth }
 import ./rules/link
 import ./rules/ticks { ticks_per_second }
 

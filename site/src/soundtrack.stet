@@ -1,17 +1,17 @@
 // Decides what the speakers play: the choir on the stage, the chord of "Listen", or silence.
+import ./audio/hearing { Hearing }
 import ./audio/speakers { Speakers }
-import ./audio/synth { Hearing }
 import ./knocks
 import ./listen
 import ./replay
 import ./session
 
 live hearing = if session.is_sounding {
-  Hearing(session.on_stage)
+  Hearing.of_choir(session.on_stage)
 } else if session.phase == :choosing and listen.chord is some(chord) {
-  Hearing.fresh(chord)
+  Hearing.of_listen(chord)
 } else {
-  Hearing {}
+  Hearing.silence
 }
 
 task play {
@@ -22,10 +22,10 @@ task play {
   claim Speakers.play called
   claim before Speakers.play(played, knocks_due) {
     knocks_due == knocks.count and match session.phase {
-      :conducting => played.is_of(session.performance.choir)
-      :replaying => session.performance.sung_at(replay.playhead) is some(choir) and played.is_of(choir)
-      :choosing if listen.chord is some(chord) => played.is_fresh(chord)
-      else => played.sounds.is_empty()
+      :conducting => played.is_of_choir(session.performance.choir)
+      :replaying => session.performance.sung_at(replay.playhead) is some(choir) and played.is_of_choir(choir)
+      :choosing if listen.chord is some(chord) => played.is_of_listen(chord)
+      else => played == :silence
     }
   }
 

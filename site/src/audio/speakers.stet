@@ -1,7 +1,8 @@
 // The page's way out to the browser's audio. It's a port, so that a test can listen in.
 import browser
 import sound
-import ./synth { Hearing, Synth }
+import ./hearing { Hearing }
+import ./synth { Synth }
 
 // Any later than this, a knock would mark the wrong moment, and is dropped.
 const latest_knock = 0.5s
@@ -23,7 +24,7 @@ pub BrowserSpeakers is Speakers {
 }
 
 var audio: AudioContext? = none
-var wanted = Hearing {}
+var wanted = Hearing.silence
 var knocks_seen = 0
 
 // When each knock came due, for those that the synthesizer hasn't been given yet.

@@ -2,7 +2,8 @@ import ../rules/notation { read_chord }
 import ../rules/pieces { Piece }
 import ../rules/pitch { Pitch, hertz }
 import ../rules/samples { Sample, own }
-import ../rules/singer { Mood, first_strain }
+import ../rules/singer { Loudness, Mood, Sound, first_strain }
+import ./hearing { at_loudness, set_sound }
 import ./listening { hiss, level, power_at, rate, record }
 
 const soft_or_loud: List<Loudness> = [:p, :ff, :fff]
@@ -16,9 +17,9 @@ fn listen(edit synth: Synth, hearing: Hearing, after: F64 = 1.0, length: F64 = 0
 test "one voice that has just tired stands out from the other eleven" {
   (seat, choir) = (each(0..12), Choir(:vault))
   var synth = Synth(rate)
-  var hearing = Hearing { ..Hearing(choir), loudness: soft_or_loud[each(0..3)] }
+  var hearing = at_loudness(Hearing.of_choir(choir), soft_or_loud[each(0..3)])
   fresh = listen(edit synth, hearing, after: 2.0)
-  hearing.sounds[seat] = :tone(choir.singers[seat].pitch, first_strain)
+  set_sound(edit hearing, seat, :tone(choir.singers[seat].pitch, first_strain))
   expect hiss(listen(edit synth, hearing, after: 0.0)) > 3.0 * hiss(fresh)
 }
 
@@ -35,7 +36,7 @@ fn hiss_gain(synth: Synth, coming: [Hearing], seats: [Int]) -> F64 {
     tired.append(sing_tick(edit real, hearing))
     var spared = copy hearing
     for seat in seats {
-      if hearing.sounds[seat] is :tone(pitch, _) { spared.sounds[seat] = :tone(pitch, 0) }
+      if hearing.sounds()[seat] is :tone(pitch, _) { set_sound(edit spared, seat, :tone(pitch, 0)) }
     }
 
     fresh.append(sing_tick(edit imagined, spared))
@@ -47,7 +48,7 @@ fn hiss_gain(synth: Synth, coming: [Hearing], seats: [Int]) -> F64 {
 data Warning { member: Member, tick: Int, gain: F64 }
 
 fn tiring_at(hearings: [Hearing], tick: Int) -> List<Int> {
-  (before, now) = (hearings[tick - 1].sounds, hearings[tick].sounds)
+  (before, now) = (hearings[tick - 1].sounds(), hearings[tick].sounds())
   List
     .filled_by(12, seat => seat)
     .filter(seat => before[seat].mood() == :easy and now[seat].mood() == :tired)
@@ -72,7 +73,7 @@ fn measure_warnings(hearings: [Hearing]) -> List<Warning> {
 fn untouched_evensong() -> List<Hearing> {
   var choir = Choir(:evensong), hearings = List<Hearing>()
   for _ in 0..810 {
-    hearings.push(Hearing(choir))
+    hearings.push(Hearing.of_choir(choir))
     choir.advance()
   }
 
@@ -92,7 +93,7 @@ test "a pause just before or after a singer tires doesn't cost them their warnin
   (hearings, pause) = (untouched_evensong(), each(640, 642, 643))
   var synth = Synth(rate)
   for hearing in hearings[620..pause] { _ = sing_tick(edit synth, hearing) }
-  _ = listen(edit synth, Hearing {})
+  _ = listen(edit synth, :silence)
   for tick in pause..642 { _ = sing_tick(edit synth, hearings[tick]) }
   expect hiss_gain(synth, hearings[max(pause, 642)..], [Int(Member.dev)]) > 3.0
 }
@@ -131,7 +132,7 @@ fn scene(
     var sounds = singers.map(singer => parts[Int(singer.member)].sound(singer.pitch, tick))
     sounds[Int(member)] =
       :tone(singers[Int(member)].pitch, if tick < tiring_tick { 0 } else { first_strain })
-    Hearing { sounds, loudness }
+    Hearing.choir(sounds, loudness, [])
   })
 }
 
@@ -217,7 +218,7 @@ test "in the most extreme chords, a warning still stands out, and nothing clips"
 test "whatever the choir is doing, it's as loud and as breathy at any device's rate" {
   set_time_limit(120s)
   (part, at) = (Part { mood: Mood.all[each(0..4)], from: 0 }, each(44_100.0, 96_000.0, 192_000.0))
-  hearing = Hearing { sounds: Choir(:vault).singers.map(singer => part.sound(singer.pitch, 0)) }
+  hearing = Hearing.choir(Choir(:vault).singers.map(singer => part.sound(singer.pitch, 0)), :p, [])
   var usual = Synth(rate), other = Synth(at)
   expected = listen(edit usual, hearing, after: 0.0, length: 1.5)
   heard = listen(edit other, hearing, after: 0.0, length: 1.5)
@@ -262,9 +263,9 @@ test "the chord is heard through a warning, or through twelve at once, and nothi
 
 test "a hole opens with a knock, and its note drops out of the sound" {
   var synth = Synth(rate), choir = Choir(:evensong)
-  whole = listen(edit synth, Hearing(choir))
+  whole = listen(edit synth, Hearing.of_choir(choir))
   expect choir.follow(:breathe(:abe))
-  opened = Hearing(choir)
+  opened = Hearing.of_choir(choir)
   synth.knock(1)
   expect level(listen(edit synth, opened, after: 0.0, length: 0.03)) > 1.5 * level(whole)
   broken = listen(edit synth, opened, after: 0.5)
@@ -273,16 +274,16 @@ test "a hole opens with a knock, and its note drops out of the sound" {
 
 test "a very loud chord has room to spare, and then dies away" {
   var synth = Synth(rate)
-  loud = listen(edit synth, Hearing { ..Hearing(Choir(:vault)), loudness: :ff }, length: 5.0)
+  loud = listen(edit synth, at_loudness(Hearing.of_choir(Choir(:vault)), :ff), length: 5.0)
   expect level(loud) > 0.08 and loud.all(sample => sample.abs() < 0.7)
-  expect level(listen(edit synth, Hearing {}, after: 3.0)) < 0.0001
+  expect level(listen(edit synth, :silence, after: 3.0)) < 0.0001
 }
 
 // Voices on one note beat against each other, so the level is taken over the whole two seconds.
 test "Listen is more than a decibel louder at fff than at ff, and doesn't clip" {
   set_time_limit(120s)
   notes = (["G2 G3 D4 B4"] + extremes)[each(0..6)]
-  hearings = ["ff", "fff"].map(loudness => Hearing.fresh(read_chord("G: {notes} {loudness}")))
+  hearings = ["ff", "fff"].map(loudness => Hearing.of_listen(read_chord("G: {notes} {loudness}")))
   levels = hearings.map(hearing => {
     var synth = Synth(rate)
     level(listen(edit synth, hearing, after: 0.0, length: 2.0))
@@ -296,18 +297,20 @@ test "Listen is more than a decibel louder at fff than at ff, and doesn't clip" 
 test "p to ff are as loud as they always were" {
   index = each(0..5)
   var synth = Synth(rate)
-  heard = listen(edit synth, Hearing { ..Hearing(Choir(:vault)), loudness: Loudness.all[index] })
+  heard = listen(edit synth, at_loudness(Hearing.of_choir(Choir(:vault)), Loudness.all[index]))
   expect level(heard).is_near([0.076034, 0.085982, 0.093840, 0.104328, 0.115427][index], 1.0e-5)
 }
 
-fn levels_line(loudness: Str) -> Hearing { Hearing.fresh(read_chord("A: G2 G3 D4 B4 {loudness}")) }
+fn levels_line(loudness: Str) -> Hearing {
+  Hearing.of_listen(read_chord("A: G2 G3 D4 B4 {loudness}"))
+}
 
 // Presses "Listen" on fff and then on another line, ten times, at moments that vary as a hand's do.
 // Gives the mean level of the first second of each.
 fn compare_with_fff(loudness: Str, gap: F64) -> (F64, F64) {
   var synth = Synth(rate), first = 0.0, second = 0.0
   for turn in 0..10 {
-    _ = listen(edit synth, Hearing {}, after: 3.0, length: 0.037 * F64(turn))
+    _ = listen(edit synth, :silence, after: 3.0, length: 0.037 * F64(turn))
     first += level(listen(edit synth, levels_line("fff"), after: 0.0, length: 1.0)) / 10.0
     _ = listen(edit synth, levels_line("fff"), after: gap - 1.0, length: 0.003 * F64(turn))
     second += level(listen(edit synth, levels_line(loudness), after: 0.0, length: 1.0)) / 10.0
@@ -340,7 +343,7 @@ fn start_without_echo(edit synth: Synth, hearing: Hearing) -> List<F64> {
 type Earlier = silence | tried(Sample, Loudness) | performed(Mood, Loudness)
 
 fn first_chord_at(sample: Sample, loudness: Loudness) -> Hearing {
-  Hearing { ..Hearing.fresh(sample.piece().chords()[0]), loudness }
+  at_loudness(Hearing.of_listen(sample.piece().chords()[0]), loudness)
 }
 
 test "Listen sounds the same whatever was heard before, apart from the echo" (
@@ -353,7 +356,7 @@ test "Listen sounds the same whatever was heard before, apart from the echo" (
   wanted = first_chord_at(sample, loudness)
   for earlier in history {
     hearing = match earlier {
-      :silence => Hearing {}
+      :silence => Hearing.silence
       :tried(other, its_loudness) => first_chord_at(other, its_loudness)
       :performed(mood, its_loudness) =>
         scene(:abe, List.filled(12, Part { mood, from: 0 }), its_loudness)[0]
@@ -374,7 +377,7 @@ test "Listen is at its own loudness from its start, and doesn't swell or shrink 
   var attacks = List<F64>()
   for loudness in ["p", "ff", "fff"] {
     var synth = Synth(rate)
-    hearing = Hearing.fresh(read_chord("G: {notes} {loudness}"))
+    hearing = Hearing.of_listen(read_chord("G: {notes} {loudness}"))
     attacks.push(level(listen(edit synth, hearing, after: 0.0, length: 0.2)))
     start = level(listen(edit synth, hearing, after: 0.0, length: 0.3))
     expect 0.8 < start / level(listen(edit synth, hearing, after: 0.0, length: 1.5)) < 1.26

@@ -30,8 +30,12 @@ pub fn Throat.new(rate: F64, brightness: F64, seed: u32) -> Throat {
   Throat { rate, brightness, noise: Noise { state: seed } }
 }
 
-// Begins partway through the buzz, and finds its level at once.
-pub fn Throat.start_at(edit self, phase: F64) { (@phase, @haste) = (phase, 10.0 * usual_haste) }
+// The phase is how far through one cycle the buzz is, from 0 to 1.
+pub fn Throat.set_phase(edit self, phase: F64) { @phase = phase }
+
+// A new throat's `power` is only a guess. This corrects it in a moment, after which `shape` eases
+// the haste back to its usual rate.
+pub fn Throat.find_level_quickly(edit self) { @haste = 10.0 * usual_haste }
 
 // The tone reaches its new level over this many samples, since a jump would click.
 pub fn Throat.shape(edit self, posture: Posture, samples: Int) {

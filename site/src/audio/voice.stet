@@ -41,15 +41,19 @@ pub fn Voice.new(member: Member, rate: F64) -> Voice {
   Voice { member, rate, throat: Throat(rate, 0.95 + 0.022 * F64(Int(member)), seed) }
 }
 
-// A new voice that begins at this loudness, where any other swells to it.
-pub fn Voice.ready_for(loudness: Loudness, member: Member, rate: F64) -> Voice {
+// "Listen" is too short to swell, so its voices are at their loudness from the start.
+pub fn Voice.for_listen(member: Member, loudness: Loudness, rate: F64) -> Voice {
   var voice = Voice(member, rate)
   voice.force = force_of(loudness)
-
-  // Voices that began a note in step would be too loud until they'd drifted apart.
-  voice.throat.start_at(F64(Int(member) * Int(member) % 13) / 13.0)
+  voice.throat.set_phase(first_phase(member))
+  voice.throat.find_level_quickly()
   voice
 }
+
+// Voices that began a note in step would be too loud until they'd drifted apart, and evenly spaced
+// ones would cancel each other. The remainders of squares by a prime are scattered much as random
+// numbers are, yet are the same for every "Listen". The first prime above twelve seats is 13.
+fn first_phase(member: Member) -> F64 { F64(Int(member) * Int(member) % 13) / 13.0 }
 
 pub fn Voice.make(edit self, sound: Sound?, has_faltered: Bool = false) {
   is_newly_tired = sound?.mood() == some(:tired) and not has_faltered

@@ -1,6 +1,5 @@
 import test_tabs { BrowserTab, css, open_tab, wait }
 import ../audio/speakers { Speakers }
-import ../audio/synth { Hearing }
 import ../helpers { FakeSpeakers, heard, knocks_due, open_with, seats }
 import ../rules/singer { Sound }
 import ../rules/samples { amen, thunder }
@@ -103,7 +102,7 @@ test "a piece can be written with the keys alone, which don't conduct meanwhile"
   for key in ["end", "space", "shift+a", "p", "tab"] { tab.press(key) }
   expect tab.value("Title") == "My piece Ap" and tab.is_focused("Chords")
   for key in ["tab", "enter"] { tab.press(key) }
-  expect tab.is_focused("Listen to F, line 1") and heard().sounds.size == 12
+  expect tab.is_focused("Listen to F, line 1") and heard().sounds().size == 12
   for _ in 0..8 { tab.press("tab") }
   expect tab.is_focused("Save")
   tab.press("enter")
@@ -120,10 +119,9 @@ test "a good chord is sung for two seconds while another is bad, and nothing is 
   tab.click("Listen to G/D, line 2")
   wait(1.95s)
   sounds = [50, 59, 67, 74].flat_map(pitch => List.filled(3, Sound.tone(pitch, 0)))
-  expect heard() == Hearing { sounds, loudness: :mp, is_audition: true }
-    and Speakers.wake.calls.size == 1
+  expect heard() == :listen(sounds, :mp) and Speakers.wake.calls.size == 1
   wait(0.1s)
-  expect heard() == Hearing {} and knocks_due() == 0
+  expect heard() == :silence and knocks_due() == 0
   expect ["pieces", "bests", "latest"].map(key => tab.stored(:local, key)) == before
 }
 
@@ -133,13 +131,13 @@ test "a chord is fff for the two seconds of Listen, in a performance and in its 
   for button in ["Edit Thunder", "Listen to G, line 1"] { tab.click(button) }
   wait(1.95s)
   sounds = [43, 55, 62, 71].flat_map(pitch => List.filled(3, Sound.tone(pitch, 0)))
-  expect heard() == Hearing { sounds, loudness: :fff, is_audition: true }
+  expect heard() == :listen(sounds, :fff)
   wait(0.1s)
-  expect heard() == Hearing {} and knocks_due() == 0
+  expect heard() == :silence and knocks_due() == 0
   for (stop, start) in [("Cancel", "Begin"), ("Finish", "Hear it again")] {
     for button in [stop, start] { tab.click(button) }
     wait(0.6s)
-    expect heard() == Hearing { sounds, loudness: :fff } and knocks_due() == 0
+    expect heard() == :choir(sounds, :fff, []) and knocks_due() == 0
     wait(0.6s)
   }
 }
@@ -150,9 +148,9 @@ test "a second Listen takes over for two seconds of its own, and a performance t
   wait(1.5s)
   tab.click("Listen to D, line 1")
   wait(1.5s)
-  expect heard().sounds[3] == :tone(57, 0)
+  expect heard().sounds()[3] == :tone(57, 0)
   for button in ["Cancel", css("#piece-evensong"), "Begin"] { tab.click(button) }
-  expect heard().sounds[3] == :tone(48, 0)
+  expect heard().sounds()[3] == :tone(48, 0)
   tab.click("Pause")
-  expect heard() == Hearing {} and knocks_due() == 0
+  expect heard() == :silence and knocks_due() == 0
 }

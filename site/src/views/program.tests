@@ -9,9 +9,9 @@ test "choosing a piece seats the choir, who are silent until it begins" {
   tab.click(css("#piece-aurora"))
   expect tab.texts(css(".string .note")) == ["A♭2", "E♭3", "C4", "E♭4", "G4", "C5"]
   for key in ["a", "p"] { tab.press(key) }
-  expect heard().sounds.is_empty() and Speakers.wake.calls.is_empty()
+  expect heard() == :silence and Speakers.wake.calls.is_empty()
   tab.click("Begin")
-  expect heard().sounds[0] == :tone(44, 0) and Speakers.wake.calls.size == 1
+  expect heard().sounds()[0] == :tone(44, 0) and Speakers.wake.calls.size == 1
 }
 
 test "a best is kept for its own piece, and a worse try doesn't replace it" {
@@ -55,7 +55,7 @@ test "the demonstration holds a round, takes no cues, and earns no best" {
   expect tab.is_disabled(singer(:abe))
   wait(81s)
   expect tab.is_visible("Round 2") and tab.is_visible("gentle")
-  expect tab.texts(css("li[aria-current]")) == ["F"] and heard().loudness == :mp
+  expect tab.texts(css("li[aria-current]")) == ["F"] and heard().loudness() == :mp
   tab.click("Finish")
   expect tab.is_visible("Unbroken, without a gasp")
   tab.click("Pieces")

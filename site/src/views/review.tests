@@ -1,6 +1,6 @@
 import test_tabs { BrowserTab, css, wait }
+import ../audio/hearing { Hearing }
 import ../audio/speakers { Speakers }
-import ../audio/synth { Hearing }
 import ../helpers { FakeSpeakers, conduct, heard, knocks_due, singer }
 
 with test_tabs, Speakers = FakeSpeakers {}
@@ -20,7 +20,7 @@ fn all_heard() -> List<Hearing> {
   var changes = List<Hearing>()
   for call in Speakers.play.calls {
     singing = call.args.hearing
-    if not singing.sounds.is_empty() and changes.last() != some(singing) { changes.push(singing) }
+    if singing != :silence and changes.last() != some(singing) { changes.push(singing) }
   }
 
   changes
@@ -55,7 +55,7 @@ test "the replay sounds just as the performance did, and stops at its end" {
   // The performance was cut off as its last tick began, so that one isn't in the recording.
   expect first_time.size > 10 and knocks_due() == 2
   expect all_heard()[first_time.size..] == first_time[..first_time.size - 1]
-  expect tab.is_visible("0:12 / 0:12") and heard().sounds.is_empty()
+  expect tab.is_visible("0:12 / 0:12") and heard() == :silence
   tab.click("Hear it again")
   expect tab.is_visible("0:00 / 0:12")
 }
