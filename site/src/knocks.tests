@@ -2,7 +2,7 @@
 import random
 import test_tabs { BrowserTab, css, open_tab, wait }
 import ./audio/hearing { Hearing }
-import ./audio/listening { level, rate, record }
+import ./audio/measures { level, rate, record }
 import ./audio/speakers { Speakers }
 import ./audio/synth { Synth }
 import ./rules/link

@@ -1,7 +1,7 @@
-import ./listening { cents_off, hiss, level, power_at, rate, record }
+import ./measures { cents_off, hiss, level, power_at, rate, record }
 
 // Half a second of a sound, once the voice has settled into it.
-fn listen(edit voice: Voice, sound: Sound?, loudness: Loudness = :p) -> List<F64> {
+fn hear(edit voice: Voice, sound: Sound?, loudness: Loudness = :p) -> List<F64> {
   voice.make(sound)
   _ = record(0.5, (edit block) => voice.add_to(edit block, loudness))
   record(0.5, (edit block) => voice.add_to(edit block, loudness))
@@ -11,9 +11,9 @@ test "a fresh voice is in tune, and a tired one is flat and breathy" {
   member = Member.all[each(0..12)]
   pitch = member.lowest + 4
   var voice = Voice(member, rate)
-  fresh = listen(edit voice, :tone(pitch, 0))
-  tired = listen(edit voice, :tone(pitch, 40))
-  spent = listen(edit voice, :tone(pitch, 100))
+  fresh = hear(edit voice, :tone(pitch, 0))
+  tired = hear(edit voice, :tone(pitch, 40))
+  spent = hear(edit voice, :tone(pitch, 100))
   expect cents_off(fresh, pitch).abs() <= 5
   expect -35 <= cents_off(tired, pitch) <= -20
   expect cents_off(spent, pitch) <= -55
@@ -25,7 +25,7 @@ test "the strongest warning is still the singer's note, flat, with breath and no
   member = Member.all[each(0..12)]
   pitch = member.lowest + 4
   var voice = Voice(member, rate)
-  _ = listen(edit voice, :tone(pitch, 0))
+  _ = hear(edit voice, :tone(pitch, 0))
   voice.make(:tone(pitch, 40))
   balance = Balance(List.filled(11, Airflow { leak: 1.0, intake: 3.0 }))
   warning = record(0.5, (edit block) => voice.add_to(edit block, :p, balance: balance))
@@ -39,11 +39,11 @@ test "the strongest warning is still the singer's note, flat, with breath and no
 
 test "breathing in makes a noise, but no note" {
   var voice = Voice(:hana, rate)
-  sung = listen(edit voice, :tone(69, 0))
-  drawn = listen(edit voice, each(Sound.breath, Sound.gasp))
+  sung = hear(edit voice, :tone(69, 0))
+  drawn = hear(edit voice, each(Sound.breath, Sound.gasp))
   expect power_at(drawn, 440.0) < power_at(sung, 440.0) / 1000.0
   expect level(drawn) > level(sung) / 10.0
-  expect level(listen(edit voice, none)) < 0.0001
+  expect level(hear(edit voice, none)) < 0.0001
 }
 
 test "no voice drowns another, anywhere in their ranges" {
@@ -51,7 +51,7 @@ test "no voice drowns another, anywhere in their ranges" {
   for member in Member.all {
     var voice = Voice(member, rate)
     for pitch in member.lowest..=member.highest {
-      levels.push(level(listen(edit voice, :tone(pitch, 0))))
+      levels.push(level(hear(edit voice, :tone(pitch, 0))))
     }
   }
 
@@ -60,6 +60,6 @@ test "no voice drowns another, anywhere in their ranges" {
 
 test "a loud chord is louder" {
   var voice = Voice(:dev, rate)
-  soft = level(listen(edit voice, :tone(57, 0)))
-  expect level(listen(edit voice, :tone(57, 0), loudness: :ff)) > 1.2 * soft
+  soft = level(hear(edit voice, :tone(57, 0)))
+  expect level(hear(edit voice, :tone(57, 0), loudness: :ff)) > 1.2 * soft
 }

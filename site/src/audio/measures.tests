@@ -1,8 +1,8 @@
-// Ways for a test to listen to samples.
+// Ways for a test to record samples, and to measure them.
 import math { tau }
 import ../rules/pitch { hertz }
 
-// A browser's usual rate, in samples a second. A test can listen `at` another.
+// A browser's usual rate, in samples a second. A test can record `at` another.
 pub const rate = 48_000.0
 
 // Calls `fill` as the browser would, and mixes the two channels.
