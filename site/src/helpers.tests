@@ -3,7 +3,7 @@ import test_tabs { BrowserTab, css, open_tab }
 import ./audio/hearing { Hearing }
 import ./audio/speakers { Speakers }
 import ./rules/members { Member }
-import ./rules/score
+import ./rules/samples { written }
 import ./rules/shelf { Shelf }
 
 // Opens the page, with few frames so that waiting is quick, and begins Evensong.
@@ -17,10 +17,7 @@ pub fn conduct() -> BrowserTab {
 // Opens the page with these titles and chords saved, and the first of them chosen.
 pub fn open_with(pieces: [(Str, Str)]) -> BrowserTab {
   var shelf = Shelf()
-  for (title, chords) in pieces {
-    _ = shelf.add(score.read("{title}\n{chords}") else panic("it should be accepted"))
-  }
-
+  for (title, chords) in pieces { _ = shelf.add(written(title, chords)) }
   tab = open_tab("/")
   tab.set_frame_rate(5)
   tab.store(:local, "pieces", json.encode(shelf))

@@ -6,6 +6,12 @@ fn after(take choir: Choir, ticks: Int) -> Choir {
   choir
 }
 
+// Makes a cue of generated values: a step up or down, or a breath if there's no such step.
+pub fn step_or_breathe(choir: Choir, member: Member, direction: Bool?) -> Cue {
+  is_up = direction else return :breathe(member)
+  choir.step(member, is_up) else :breathe(member)
+}
+
 test "a piece begins whole, with everyone on one of its notes" (sample: Sample) {
   choir = Choir(sample.piece())
   expect choir.is_whole()
@@ -116,8 +122,7 @@ test "in any piece, every gasp follows three seconds of strain" (
 ) {
   var choir = Choir(sample.piece()), strained = List.filled(12, 0)
   for (member, direction, ticks) in steps {
-    crossing = if direction is some(is_up) { choir.step(member, is_up) } else { none }
-    _ = choir.follow(crossing else :breathe(member))
+    _ = choir.follow(step_or_breathe(choir, member, direction))
     hear_warnings(edit choir, edit strained, ticks)
   }
 }

@@ -3,14 +3,14 @@ import ./pitch { note }
 import ./recording { Recording }
 import ./samples { Sample, own }
 
-fn take_advice(piece: Piece, ticks: Int, pace: Int) -> Recording {
+// Takes a hint every `pace` ticks, up to and including the last.
+pub fn take_advice(piece: Piece, ticks: Int, pace: Int) -> Recording {
   var recording = Recording(piece)
-  for tick in 0..ticks {
+  for tick in 0..=ticks {
+    if tick > 0 { recording.advance() }
     if tick % pace == 0 and advise(recording.choir) is some(advice) {
       expect recording.give(advice.cue())
     }
-
-    recording.advance()
   }
 
   recording

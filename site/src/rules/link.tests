@@ -1,3 +1,4 @@
+import ./choir { step_or_breathe }
 import ./samples { Sample, amen, own }
 
 test "a link has the cues, and the pauses between them" {
@@ -11,8 +12,7 @@ fn conduct(piece: Piece, steps: [(Member, Bool?, u8)]) -> Recording {
   var recording = Recording(piece)
   recording.advance()
   for (member, direction, pause) in steps {
-    crossing = if direction is some(is_up) { recording.choir.step(member, is_up) } else { none }
-    _ = recording.give(crossing else :breathe(member))
+    _ = recording.give(step_or_breathe(recording.choir, member, direction))
     if not sing_for(edit recording, pause) or recording.has_fallen_apart() { break }
   }
 

@@ -1,3 +1,4 @@
+import ./choir { step_or_breathe }
 import ./holes { Cause }
 import ./members { Member }
 import ./pitch { note }
@@ -83,8 +84,7 @@ test "every hole's cause is what really happened" (
   var recording = Recording(sample.piece())
   for (member, direction, moment) in steps.sorted_by(step => step.2 % 48) {
     recording.run_to(Int(moment % 48 / 6) * 200 + [0, 1, 100, 160, 190, 199][moment % 6])
-    crossing = if direction is some(is_up) { recording.choir.step(member, is_up) } else { none }
-    _ = recording.give(crossing else :breathe(member))
+    _ = recording.give(step_or_breathe(recording.choir, member, direction))
   }
 
   recording.run_to(recording.length() + 60)

@@ -4,7 +4,7 @@ import ./chord { Chord }
 import ./notation { read_chord, write_chords }
 import ./pieces { Piece }
 import ./pitch { usual_name }
-import ./score
+import ./score { Score }
 
 pub const amen = "D: D3 A3 F#4 D5 p\nG/D: D3 B3 G4 D5 mp"
 pub const cadence = "C: C3 G3 E4 - C5 p\nC7: C3 G3 E4 Bb4 C5 p\nF: F2 A3 F4 - C5 p"
@@ -15,9 +15,11 @@ pub const ending = "C7: C3 G3 E4 Bb4 C5 p\nF: F2 A3 F4 - C5 p"
 pub const drone = "X: G3 D4 p\nX: G3 D4 p"
 pub const ninth = "F: F2 C3 A3 - F4 p\nF9: F2 C3 A3 F4 G4 p"
 
-pub fn own(title: Str, chords: Str) -> Piece {
-  :own(Frozen.of(score.read("{title}\n{chords}") else panic("it should be accepted")))
+pub fn written(title: Str, chords: Str) -> Score {
+  score.read("{title}\n{chords}") else panic("it should be accepted")
 }
+
+pub fn own(title: Str, chords: Str) -> Piece { :own(Frozen.of(written(title, chords))) }
 
 // A test can't generate a Score, so it takes one of these.
 pub type Sample = evensong | aurora | vault | composed(seed: u16)

@@ -1,9 +1,5 @@
 import ./pieces { built_in }
-import ./samples { amen }
-
-fn write(title: Str, chords: Str) -> Score {
-  from_draft(Draft(title, chords)) else panic("it should be accepted")
-}
+import ./samples { amen, written }
 
 // It's refused just when it has a fault to show, both as it's typed and as it's saved or linked.
 fn faults(title: Str, chords: Str) -> List<Text> {
@@ -17,8 +13,9 @@ fn faults(title: Str, chords: Str) -> List<Text> {
 
 test "blank lines and spare spaces don't count" {
   spaced = "\n D :  D3 A3  F♯4 D5 p \r\n \t\nG/D:D3 B3 G4 D5 mp\n"
-  expect write("  So   be it ", spaced).text == "So be it\nD: D3 A3 F♯4 D5 p\nG/D: D3 B3 G4 D5 mp"
-  expect read(" Amen \n{spaced}")?.is_identical(write("Amen", amen)) == some(true)
+  expect from_draft(Draft("  So   be it ", spaced))?.text
+    == "So be it\nD: D3 A3 F♯4 D5 p\nG/D: D3 B3 G4 D5 mp"
+  expect read(" Amen \n{spaced}")?.is_identical(written("Amen", amen)) == some(true)
 }
 
 test "every bad line is listed, by its place in the text" {
@@ -47,7 +44,7 @@ test "the line with an unusual number of parts is the one at fault, and in a tie
 
 test "a copy of each of the three pieces is accepted" {
   piece = built_in[each(0..3)]
-  expect write(piece.title(), write_chords(piece.chords())).chords == piece.chords()
+  expect from_draft(Draft(piece.title(), write_chords(piece.chords())))?.chords == piece.chords()
 }
 
 test "only a title, a name or a spelling can change, and leave a piece sounding the same" {
@@ -60,9 +57,9 @@ test "only a title, a name or a spelling can change, and leave a piece sounding 
     ("mp", "fff", false),
     ("D5 p", "D5 p\nD: D3 A3 F#4 D5 p", false),
   )
-  (original, edited) = (write("Amen", amen), write("Amen", amen.replace(before, after)))
+  (original, edited) = (written("Amen", amen), written("Amen", amen.replace(before, after)))
   expect edited.sounds_like(original) == is_alike and not edited.is_identical(original)
-  retitled = write("So be it", amen)
+  retitled = written("So be it", amen)
   expect retitled.sounds_like(original) and not retitled.is_identical(original)
 }
 

@@ -19,8 +19,8 @@ test "notes that can't be sung say what's in the way" {
   expect find_seating(pitches("C4 E4 G4")) fails :no_note_for([:abe, :boris])
 }
 
-// The ticket's rule, tried slowly. Everyone tries every note, and of the seatings that put the same
-// numbers on each note, the one that would win a tie is kept.
+// The most even seating, found slowly. Everyone tries every note, and of the seatings that put the
+// same numbers on each note, the one that would win a tie is kept.
 fn slow_seating(notes: [Pitch]) -> List<Pitch>? {
   var by_numbers = Map<List<Int>, List<Pitch>>()
   by_numbers[List.filled(notes.size, 0)] = []

@@ -1,10 +1,9 @@
 // Nothing that has to be read or conducted is cut off.
 import test_tabs { BoundingBox, BrowserTab, css, open_tab, wait }
 import ../helpers { conduct, open_with, singer }
-import ../rules/coach { advise }
+import ../rules/coach { take_advice }
 import ../rules/link
 import ../rules/pieces { Piece }
-import ../rules/recording { Recording }
 import ../rules/samples { own, thirteenth, thunder }
 
 with test_tabs
@@ -19,11 +18,16 @@ fn is_inside(box: BoundingBox, frame: BoundingBox) -> Bool {
     and box.y + box.height <= frame.y + frame.height
 }
 
+// Resizes the window, and gives its box.
+fn resize_screen(tab: BrowserTab, width: Int, height: Int) -> BoundingBox {
+  tab.resize(width, height)
+  BoundingBox { x: 0.0, y: 0.0, width: F64(width), height: F64(height) }
+}
+
 test "on a phone held sideways, Abe and the hint are in view" {
   tab = conduct()
-  tab.resize(844, 390)
+  screen = resize_screen(tab, 844, 390)
   wait(1s)
-  screen = BoundingBox { x: 0.0, y: 0.0, width: 844.0, height: 390.0 }
   expect tab.bounding_boxes(css("#singer-abe > *, #hint")).filter(box => not is_inside(box, screen))
     == []
 }
@@ -57,8 +61,7 @@ test "on any screen, all that a conductor needs is in view, with singers at the 
 
   // The line is at its longest when it has no advice to give.
   tab.click("Hints")
-  tab.resize(width, height)
-  screen = BoundingBox { x: 0.0, y: 0.0, width: F64(width), height: F64(height) }
+  screen = resize_screen(tab, width, height)
   (stage, risers) = (tab.bounding_box(css(".stage")), tab.bounding_box(css("#risers")))
   needs = tab.bounding_boxes(css("header button, .podium, .stage, #hint, footer label"))
   expect needs.filter(box => not is_inside(box, screen)) == []
@@ -72,20 +75,11 @@ test "on any screen, all that a conductor needs is in view, with singers at the 
   }
 }
 
+// Everyone breathes in its last tick, so that it has holes to list.
 fn coached_link(piece: Piece, length: Int) -> Text {
-  var recording = Recording(piece)
-  for tick in 0..length {
-    if tick % 5 == 0 and advise(recording.choir) is some(advice) {
-      _ = recording.give(advice.cue())
-    }
-
-    if tick == length - 1 {
-      for member in Member.all { _ = recording.give(:breathe(member)) }
-    }
-
-    recording.advance()
-  }
-
+  var recording = take_advice(piece, length - 1, 5)
+  for member in Member.all { _ = recording.give(:breathe(member)) }
+  recording.advance()
   link.write(recording)
 }
 
@@ -131,7 +125,7 @@ const widest_notice = "X: F2 C3 A3 - G#4 p\nY: F2 C3 A3 G#4 A4 p"
 test "the names of strings that are a semitone apart can all be read" {
   set_time_limit(240s)
   (chords, names) = each((thirteenth.repeat(2), 10), ("{clusters}", 9), ("{widest_notice}", 4))
-  tab = open_with([("Close", chords)])
+  tab = open_with([("Crowded", chords)])
   tab.click("Begin")
   wait(4.2s)
   for (width, height) in [(1280, 800), (390, 800), (844, 390), (568, 320), (320, 568)] {
@@ -153,8 +147,7 @@ test "in a piece of sixteen long names, the singers, the hint and the present ch
   tab = open_with([("Long", chord.repeat(16))])
   tab.click("Begin")
   for (width, height) in [(1280, 800), (1100, 800), (390, 800), (844, 390), (320, 568)] {
-    tab.resize(width, height)
-    screen = BoundingBox { x: 0.0, y: 0.0, width: F64(width), height: F64(height) }
+    screen = resize_screen(tab, width, height)
     needs = tab.bounding_boxes(css(".singer, #hint, li[aria-current], .figures"))
     expect needs.size == 15 and needs.filter(box => not is_inside(box, screen)) == []
     expect tab.texts(css("li[aria-current]")) == [name]
@@ -167,8 +160,7 @@ test "thunderous can be read in full and covers nothing, beside the shortest nam
   tab = open_with([("Thunder", each("{thunder}", widest.replace("ff", "fff").repeat(16)))])
   tab.click("Begin")
   for (width, height) in [(1280, 800), (390, 800), (844, 390), (568, 320), (320, 568)] {
-    tab.resize(width, height)
-    screen = BoundingBox { x: 0.0, y: 0.0, width: F64(width), height: F64(height) }
+    screen = resize_screen(tab, width, height)
     needs = tab.bounding_boxes(
       css("header > *, li[aria-current], #loudness i, #unbroken, #grace, .stage, #hint")
     )
@@ -197,7 +189,7 @@ test "with twelve pieces saved, every card and button can be reached, and the ed
   (width, height) = each((1280, 800), (390, 800), (844, 390))
   (title, chords) = ("W".repeat(40), thirteenth.repeat(16))
   tab = open_with(List.filled(12, (title[..], chords[..])))
-  tab.resize(width, height)
+  screen = resize_screen(tab, width, height)
   expect not tab.overflows_horizontally(css("html, .piece"))
   boxes = tab.bounding_boxes(css(".piece, .welcome button, .stage"))
   expect boxes.size == 19 and boxes.all(box => boxes.count(other => other.overlaps(box)) == 1)
@@ -205,7 +197,6 @@ test "with twelve pieces saved, every card and button can be reached, and the ed
   tab.click(css("#saved-12 + .tools button:first-child"))
   expect not tab.overflows_horizontally(css("html"))
   for button in ["Listen to Gm13(no b13), line 16", "Save", "Begin"] { tab.click(button) }
-  screen = BoundingBox { x: 0.0, y: 0.0, width: F64(width), height: F64(height) }
   expect tab.bounding_boxes(css(".singer, .podium")).all(box => is_inside(box, screen))
 }
 

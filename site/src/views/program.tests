@@ -39,7 +39,7 @@ test "a best isn't lost to a friend's link that's opened in the middle of it" {
   expect tab.texts(css(".piece small")) == ["Gentle · best 0:03", "Restless", "Perilous"]
 }
 
-test "a whole round unbroken earns a star" {
+test "a built-in piece earns a star for 80 unbroken seconds" {
   tab = open_tab("/")
   tab.store(:local, "bests", `{"longest": {"aurora": 1599, "vault": 1600}}`)
   expect tab.texts(css(".piece small"))
