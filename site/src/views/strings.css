@@ -15,7 +15,7 @@ path { fill: none; stroke: currentColor; stroke-width: 1.5; vector-effect: non-s
 .coming { left: calc(100% + 0.3em); font-size: 0.9em; line-height: 1.4 }
 .broken .note { background: var(--hole); color: var(--night) }
 .unclaimed { background: var(--tired); color: var(--night); font-weight: 700 }
-.later { background: var(--panel); color: var(--tired); font-weight: 400; box-shadow: inset 0 0 0 1px }
+.cannot-be-met { background: var(--panel); color: var(--tired); font-weight: 400; box-shadow: inset 0 0 0 1px }
 .unclaimed small { color: inherit; font-size: 0.8em }
 
 @container stage (width < 800px) {

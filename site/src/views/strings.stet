@@ -1,8 +1,8 @@
 // The chord's notes, drawn as strings across the stage. Each has its name on the left, and on the
-// right, what's about to become of it.
+// right, a notice of what's about to become of it. On an upright phone both go at whichever end its
+// singers can't reach, which is the right for a note below middle C, and the left for the rest.
 import page
 import ../rules/choir { Choir }
-import ../rules/chord { Chord }
 import ../rules/pieces { is_change_near }
 import ../rules/pitch { Pitch }
 import ./layout { depth, spread }
@@ -10,31 +10,57 @@ import ./layout { depth, spread }
 const middle_c = 60
 const wave = "M0 5Q5 0 10 5T20 5T30 5T40 5T50 5T60 5T70 5T80 5T90 5T100 5T110 5T120 5"
 
-// A part that's sounding now, or is about to. `pitch` is where its string is drawn.
-data Line { key part: Int, pitch: Pitch, now: Pitch?, next: Pitch?, is_named: Bool }
+// What the next change will do to a part. Nobody will have the note of the last two cases, and they
+// differ in whether anyone could be sent to meet it.
+type Notice =
+  | ends
+  | enters(Text)
+  | rises(Text)
+  | falls(Text)
+  | needs_voice(Text)
+  | cannot_be_met(Text)
 
-fn lines_of(choir: Choir) -> List<Line> {
-  var lines = List<Line>()
+// The string of a part that's sounding now, or is about to enter.
+data PartString { key part: Int, pitch: Pitch, is_entering: Bool, is_named: Bool, notice: Notice? }
+
+fn strings_of(choir: Choir) -> List<PartString> {
+  is_near = is_change_near(choir.tick)
+  unclaimed = if is_near { choir.unclaimed_notes() } else { [] }
+  var strings = List<PartString>()
   for part, now in choir.chord().parts {
-    next = if is_change_near(choir.tick) { choir.next_chord().part(part) } else { now }
+    next = if is_near { choir.next_chord().part(part) } else { now }
     pitch = now else (next else continue)
 
     // A part may enter on a note that another has now, whose name is there already.
     is_named = now is not none or not choir.chord().notes().has(pitch)
-    lines.push(Line { part, pitch, now, next, is_named })
+    notice = if is_near { notice_for(choir, now, next, unclaimed) } else { none }
+    strings.push(PartString { part, pitch, is_entering: now is none, is_named, notice })
   }
 
-  lines
+  strings
+}
+
+// Gives none for a part that stays as it is, and will still be sung.
+fn notice_for(choir: Choir, now: Pitch?, next: Pitch?, unclaimed: [Pitch]) -> Notice? {
+  to = next else return Notice.ends
+  name = choir.next_chord().spell(to)
+  if unclaimed.has(to) {
+    return if choir.needs_voice(to) { Notice.needs_voice(name) } else { Notice.cannot_be_met(name) }
+  }
+
+  from = now else return Notice.enters(name)
+  if to == from { return none }
+  if to > from { Notice.rises(name) } else { Notice.falls(name) }
 }
 
 // How many pixels to move each part's label down, so that none covers another. Of two parts on one
 // note, the upper has the upper label.
-fn nudges(lines: [Line], gap: F64, height: F64) -> Map<Int, F64> {
-  downward = lines.reversed()
-  places = spread(downward.map(line => depth(line.pitch)), gap)
+fn nudges(strings: [PartString], gap: F64, height: F64) -> Map<Int, F64> {
+  downward = strings.reversed()
+  places = spread(downward.map(string => depth(string.pitch)), gap)
   var pixels = Map<Int, F64>()
-  for index, line in downward {
-    pixels[line.part] = ((places[index] - depth(line.pitch)) * height / 100.0).round_to(1)
+  for index, string in downward {
+    pixels[string.part] = ((places[index] - depth(string.pitch)) * height / 100.0).round_to(1)
   }
 
   pixels
@@ -43,10 +69,9 @@ fn nudges(lines: [Line], gap: F64, height: F64) -> Map<Int, F64> {
 pub view Strings(choir: Choir) {
   var height = 0.0
   var label_gap = 0.0
-  live lines = lines_of(choir)
-  live name_nudges = nudges(@lines.filter(line => line.is_named), @label_gap, @height)
-  live change_nudges = nudges(@lines, @label_gap, @height)
-  live unclaimed = if is_change_near(choir.tick) { choir.unclaimed_notes() } else { [] }
+  live strings = strings_of(choir)
+  live name_nudges = nudges(@strings.filter(string => string.is_named), @label_gap, @height)
+  live notice_nudges = nudges(@strings, @label_gap, @height)
 
   // The ruler is as tall as the risers, and as wide as a label is tall.
   task measure {
@@ -58,20 +83,19 @@ pub view Strings(choir: Choir) {
   }
 
   <div id="ruler"></div>
-  for line in @lines {
-    (pitch, now, next) = (line.pitch, line.now, line.next)
-    nudge = @change_nudges[line.part]
+  for string in @strings {
+    pitch = string.pitch
     is_sung = choir.voices_on(pitch) > 0
     <div
       class="string"
       class.low={pitch < middle_c}
       class.sung={is_sung}
-      class.entering={now is none}
-      class.broken={now is not none and not is_sung}
+      class.entering={string.is_entering}
+      class.broken={not string.is_entering and not is_sung}
       style.top="{depth(pitch)}%"
     >
-      if line.is_named {
-        <span class="note" style.top="{@name_nudges[line.part]}px">{choir.spell(pitch)}</span>
+      if string.is_named {
+        <span class="note" style.top="{@name_nudges[string.part]}px">{choir.spell(pitch)}</span>
       }
       <svg
         viewBox="0 0 120 10"
@@ -81,25 +105,31 @@ pub view Strings(choir: Choir) {
       >
         <path d={wave}/>
       </svg>
-      if next is some(coming) and @unclaimed.has(coming) {
-        needs_voice = choir.needs_voice(coming)
-        <span class="coming unclaimed" class.later={not needs_voice} style.top="{nudge}px">
-          {choir.next_chord().spell(coming)}
-          <small>
-            if needs_voice { " needs a voice" } else { " after the change" }
-          </small>
-        </span>
-      } else if next != now {
-        <span class="coming" style.top="{nudge}px">
-          {describe_change(now, next, choir.next_chord())}
-        </span>
+      if string.notice is some(notice) {
+        <NoticeLabel notice={notice} nudge={@notice_nudges[string.part]}/>
       }
     </div>
   }
 }
 
-fn describe_change(now: Pitch?, next: Pitch?, next_chord: Chord) -> Text {
-  to = next else return "ends"
-  from = now else return "+ {next_chord.spell(to)}"
-  "{if to > from { "↑" } else { "↓" }} {next_chord.spell(to)}"
+view NoticeLabel(notice: Notice, nudge: F64) {
+  <span
+    class="coming"
+    class.unclaimed={notice is :needs_voice(_) | :cannot_be_met(_)}
+    class.cannot-be-met={notice is :cannot_be_met(_)}
+    style.top="{nudge}px"
+  >
+    match notice {
+      :ends => "ends"
+      :enters(name) => "+ {name}"
+      :rises(name) => "↑ {name}"
+      :falls(name) => "↓ {name}"
+      :needs_voice(name) => {
+        {name} <small>" needs a voice"</small>
+      }
+      :cannot_be_met(name) => {
+        {name} <small>" after the change"</small>
+      }
+    }
+  </span>
 }

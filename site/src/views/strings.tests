@@ -89,7 +89,7 @@ test "in any piece, each note is named once, and needs a voice just when a cue w
       expect choir.needs_voice(coming) == (possible.has(coming) and not had.has(coming))
     }
 
-    named = lines_of(choir).filter(line => line.is_named).map(line => line.pitch)
+    named = strings_of(choir).filter(string => string.is_named).map(string => string.pitch)
     expect named.sorted() == choir.piece.open_notes(choir.tick).sorted()
   }
 }
