@@ -1,9 +1,11 @@
-// The whole choir at one moment of a piece.
+// The whole choir at one moment of a piece. Its claims write out numbers such as 60, 200 and 30_000
+// on purpose, so that a slip in one of the code's constants can't change them too.
 import ./chord { Chord, are_distinct }
 import ./members { Member }
 import ./pieces { Piece, chord_ticks }
 import ./pitch { Pitch }
 import ./singer { Loudness, Singer, full_air }
+import ./warning { is_fff_near, is_ready_for_fff, ticks_before_fff }
 
 pub type Cue = breathe(Member) | cross(Member, Pitch)
 
@@ -21,7 +23,7 @@ pub type Choir {
   claim @singers.size == 12
   claim every seat in 0..12 { Int(@singers[seat].member) == seat }
   // However they're conducted, everyone has time to give their warning when fff comes.
-  claim every singer in @singers { singer.is_ready_for_fff(@piece.ticks_before_fff(@tick)) }
+  claim every singer in @singers { is_ready_for_fff(singer, ticks_before_fff(@piece, @tick)) }
   // In a piece with no fff, a voice tires on its last quarter of air, and no sooner.
   claim (any chord in @piece.chords() { chord.loudness == :fff }) or every singer in @singers {
     singer.is_tired() == (singer.is_singing() and singer.air <= 30_000)
@@ -226,8 +228,8 @@ pub fn Choir.follow(edit self, cue: Cue) -> Bool {
 
 // A voice tires on its last quarter of air, or its last 35% if fff is near, and then stays so for
 // as long as it sings.
-spec fn tires_in_time(before: Singer, after: Singer, is_fff_near: Bool) -> Bool {
-  is_low = after.air <= if is_fff_near { 42_000 } else { 30_000 }
+spec fn tires_in_time(before: Singer, after: Singer, is_early: Bool) -> Bool {
+  is_low = after.air <= if is_early { 42_000 } else { 30_000 }
   after.is_tired() == (after.is_singing() and (before.is_tired() or is_low))
 }
 
@@ -259,7 +261,7 @@ pub fn Choir.advance(edit self) {
   }
 
   claim every seat, before in old @singers {
-    tires_in_time(before, @singers[seat], @piece.ticks_before_fff(@tick) <= 60)
+    tires_in_time(before, @singers[seat], ticks_before_fff(@piece, @tick) <= 60)
   }
 
   // A warning grows only by a tick that was sung tired.
@@ -274,11 +276,11 @@ pub fn Choir.advance(edit self) {
     }
   }
 
-  (loudness, is_fff_near) = (@loudness(), @piece.is_fff_near(@tick + 1))
+  (loudness, is_early) = (@loudness(), is_fff_near(@piece, @tick + 1))
   changed = if (@tick + 1) % chord_ticks == 0 { some(@next_notes()) } else { none }
   for seat, edit singer in @singers {
     invariant every done in 0..seat {
-      tires_in_time((old @singers)[done], @singers[done], is_fff_near)
+      tires_in_time((old @singers)[done], @singers[done], is_early)
     }
 
     invariant every done in 0..seat {
@@ -293,7 +295,7 @@ pub fn Choir.advance(edit self) {
 
     singer.advance(loudness)
     if changed is some(notes) { _ = singer.cross_to(notes[seat]) }
-    if is_fff_near { singer.brace_for_fff() }
+    if is_early { singer.brace_for_fff() }
   }
 
   @tick += 1

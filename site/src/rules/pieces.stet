@@ -4,9 +4,10 @@ import ./notation { read_chord }
 import ./pitch { Pitch, note }
 import ./score { Score }
 import ./seating { is_seating }
-import ./singer { Loudness, shortest_warning }
+import ./singer { Loudness }
 import ./ticks { ticks_per_second }
 
+// The claims write this out as 200 on purpose, so that a slip here can't change them too.
 pub const chord_ticks = 10 * ticks_per_second
 
 // A star takes this long unbroken, however long a piece's round is.
@@ -106,22 +107,6 @@ pub fn Piece.loudness_at(self, tick: Size) -> Loudness {
   written = @chord_at(tick).loudness
   if written == :fff { return :fff }
   Loudness.all[min(Int(written) + tick / @round_ticks(), Int(Loudness.ff))]
-}
-
-// It's at least this long until fff is sung. Looking one chord ahead is enough for a warning.
-pub spec fn Piece.ticks_before_fff(self, tick: Size) -> Int {
-  if @chord_at(tick).loudness == :fff { return 0 }
-  200
-    - tick % 200
-    + if @chords()[(tick / 200 + 1) % @chords().size].loudness == :fff { 0 } else { 200 }
-}
-
-// Whether it's fff now, or will be within the time that a warning takes.
-pub fn Piece.is_fff_near(self, tick: Size) -> Bool {
-  claim result == (@ticks_before_fff(tick) <= 60)
-
-  @chord_at(tick).loudness == :fff
-    or (ticks_until_change(tick) <= shortest_warning and @chord_after(tick).loudness == :fff)
 }
 
 pub fn ticks_until_change(tick: Size) -> Int { chord_ticks - tick % chord_ticks }

@@ -1,7 +1,12 @@
 // One singer's lungs and voice. Only this file can change a Singer, so its claims hold everywhere.
+// warning.stet explains when a voice tires.
 import ./members { Member }
 import ./pitch { Pitch }
 import ./ticks { ticks_per_second }
+import ./warning {
+  early_tired_air, fastest_ff_drain, fastest_fff_drain, is_ready_for_fff, shortest_warning,
+  tired_air,
+}
 
 pub const full_air = 120_000
 pub const breath_ticks = 2 * ticks_per_second
@@ -10,16 +15,9 @@ pub const breath_ticks = 2 * ticks_per_second
 const gasp_ticks = 2 * breath_ticks
 const air_after_gasp = full_air / 2
 
-// A voice tires on its last quarter of air. Its strain starts well above zero, so that the warning
-// can be heard from its first moment.
-const tired_air = full_air / 4
+// A tired voice's strain starts well above zero, so that the warning is heard from its first
+// moment.
 pub const first_strain = 40
-pub const shortest_warning = 3 * ticks_per_second
-
-// At fff a quarter could be gone too soon, so a voice tires with 1.4 times as much left.
-const early_tired_air = tired_air * 14 / 10
-const fastest_ff_drain = 430
-const fastest_fff_drain = 602
 
 pub type Air = Int where 0 <= it <= full_air
 pub type Strain = Int where 0 <= it <= 100
@@ -51,7 +49,7 @@ pub fn Sound.mood(self) -> Mood {
 }
 
 // While they breathe in, `pitch` is the note that they'll come back on. `warned_ticks` is how long
-// they've been sounding tired without a break.
+// they've been sounding tired without a break, and `tired_early` says that fff has tired them.
 pub type Singer {
   pub readonly member: Member,
   pub readonly pitch: Pitch,
@@ -78,17 +76,6 @@ pub fn Singer.new(member: Member, pitch: Pitch) -> Singer {
 pub fn Singer.is_singing(self) -> Bool { @activity == :singing }
 
 pub fn Singer.is_tired(self) -> Bool { @is_singing() and (@air <= tired_air or @tired_early) }
-
-// Whether they'll have given their whole warning before they gasp, if fff comes in this many ticks
-// and they're sent to the top of their range.
-pub spec fn Singer.is_ready_for_fff(self, ticks: Int) -> Bool {
-  if @is_tired() {
-    @warned_ticks + ticks >= shortest_warning
-      or @air + (@warned_ticks + 1) * fastest_fff_drain > early_tired_air
-  } else {
-    not @is_singing() or ticks > shortest_warning or @air > early_tired_air
-  }
-}
 
 pub fn Singer.sings(self, pitch: Pitch) -> Bool { @is_singing() and @pitch == pitch }
 
@@ -171,7 +158,7 @@ pub fn Singer.brace_for_fff(edit self) {
 
 // Lets one tick pass.
 pub fn Singer.advance(edit self, loudness: Loudness) {
-  proved require loudness != :fff or @is_ready_for_fff(0)
+  proved require loudness != :fff or is_ready_for_fff(self, 0)
   spec was_singing = old @is_singing()
   claim @member == old @member and @pitch == old @pitch
 
@@ -209,7 +196,7 @@ pub fn Singer.advance(edit self, loudness: Loudness) {
 
 fn Singer.spend_air(edit self, loudness: Loudness) {
   require @is_singing()
-  proved require loudness != :fff or @is_ready_for_fff(0)
+  proved require loudness != :fff or is_ready_for_fff(self, 0)
 
   air_left = @air - @drain(loudness)
   if air_left <= 0 {
