@@ -4,7 +4,7 @@ import assert from "node:assert/strict"
 import { test } from "node:test"
 import { openTab, until } from "./support/chromium.mjs"
 
-// A part enters on F4 as another leaves it. Greta can meet it if that one goes to C5, but not to G4.
+// A part enters on F4 as another leaves it. Greta can meet it only if that one goes to C5.
 const ninth = top => `Ninth\nF: F2 C3 A3 - F4 p\nF9: F2 C3 A3 F4 ${top} p`
 
 // Runs in the page, and gives the labels on the right from the bottom up.
@@ -22,7 +22,7 @@ function labelsAtSixSeconds() {
 }
 
 for (const [top, look] of [["G4", "outlined"], ["C5", "filled"]]) {
-  test(`with no room for words, F4's label is ${look} when its singers leave for ${top}`, async t => {
+  test(`at 700 pixels, F4's label is ${look} when its singers leave for ${top}`, async t => {
     const address = `/#begin-own${Buffer.from(ninth(top)).toString("hex")}-140-end`
     const tab = await openTab(t, { address })
     const screen = { width: 700, height: 800, deviceScaleFactor: 1, mobile: false }

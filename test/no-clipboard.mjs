@@ -13,6 +13,7 @@ function refuseToCopy() {
 test("a browser that won't copy the link says so", async t => {
   const tab = await openTab(t, { address: "/#evensong-20", prepare: [refuseToCopy] })
   await tab.click("Copy link")
-  const toast = await until("a toast", () => tab.run(() => document.querySelector(".toast")?.innerText))
+  const toast = await until("a toast", () =>
+    tab.run(() => document.querySelector(".toast")?.innerText))
   assert.match(toast, /This browser wouldn't copy the link\./)
 })

@@ -1,4 +1,4 @@
-// The longest that the player has kept each piece unbroken, which is saved in the browser. The three
+// The longest that the player has kept each piece unbroken, which is saved in the browser. The
 // built-in pieces have theirs here, and the player's own have theirs on the shelf.
 import json { Json }
 import storage

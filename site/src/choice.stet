@@ -1,5 +1,5 @@
-// Which of the first screen's cards is chosen. Only the card is kept, and its piece is looked up, so
-// the first screen follows any edit. A performance has its own copy of the piece, as it was sung.
+// Which of the first screen's cards is chosen. Only the card is kept, and its piece is looked up,
+// so the first screen follows any edit. A performance has its own copy of the piece.
 import ./my_pieces
 import ./rules/pieces { Piece }
 

@@ -9,5 +9,9 @@ pub fn at_loudness(hearing: Hearing, loudness: Loudness) -> Hearing {
 }
 
 pub fn set_sound(edit hearing: Hearing, seat: Int, sound: Sound) {
-  if edit hearing is :choir(sounds, _, _) { sounds[seat] = sound } else { panic("it should be a choir") }
+  if edit hearing is :choir(sounds, _, _) {
+    sounds[seat] = sound
+  } else {
+    panic("it should be a choir")
+  }
 }

@@ -11,7 +11,7 @@ pub port Speakers {
   // A browser allows sound only after a click or a key press, so call this from one.
   wake()
 
-  // `knocks_due` counts all that have come due since the page opened, so none is lost between calls.
+  // `knocks_due` counts every knock since the page opened, so none is lost between calls.
   play(hearing: Hearing, knocks_due: Int)
 }
 

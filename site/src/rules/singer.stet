@@ -15,8 +15,7 @@ pub const breath_ticks = 2 * ticks_per_second
 const gasp_ticks = 2 * breath_ticks
 const air_after_gasp = full_air / 2
 
-// A tired voice's strain starts well above zero, so that the warning is heard from its first
-// moment.
+// Strain starts well above zero, so that the warning can be heard from its first moment.
 pub const first_strain = 40
 
 pub type Air = Int where 0 <= it <= full_air
