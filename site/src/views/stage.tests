@@ -80,6 +80,24 @@ test "a dragged singer covers a neighbor, and doesn't take a breath" {
   expect tab.count(css(".broken")) == 0
 }
 
+test "README.md's first cover, breath and piece go as it says, however slowly" {
+  set_time_limit(120s)
+  tab = conduct()
+  wait(each(0s, 13s, 26s))
+  hold = Hand.mouse.press(tab, :boris)
+  hold.move(-8.0 * semitone(tab))
+  expect marked(tab) == "F2"
+  hold.let_go()
+  tab.click(singer(:abe))
+  wait(3s)
+  tab.click("Finish")
+  expect tab.is_visible("Whole, as far as it went")
+  for button in ["Hear it again", "Pieces", "Write your own"] { tab.click(button) }
+  tab.type("Chords", "D: D3 A3 F#4 D5 p\nG/D: D3 B3 G4 D5 mp")
+  for button in ["Save", "Begin"] { tab.click(button) }
+  expect tab.texts(css("ol li")) == ["D", "G/D"]
+}
+
 test "a note that's out of range says so, and is refused" {
   tab = conduct()
   hold = Hand.mouse.press(tab, :caleb)
