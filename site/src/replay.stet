@@ -11,8 +11,9 @@ pub live is_at_end = @playhead == session.performance.length()
 pub fn rewind() { @playhead = 0 }
 
 pub fn seek(tick: Int) {
-  claim knocks.count == old knocks.count
-    + knocks.owed_by_replay(session.phase == :replaying, session.performance.holes, @playhead)
+  claim knocks.count
+    == old knocks.count
+      + knocks.owed_by_replay(session.phase == :replaying, session.performance.holes, @playhead)
   claim @playhead == max(0, min(tick, session.performance.length()))
 
   @playhead = tick.clamp(0, session.performance.length())
@@ -23,8 +24,9 @@ pub fn seek(tick: Int) {
 pub fn advance() {
   // A replay skips no tick, so it passes no hole by.
   claim @playhead == min(old @playhead + 1, session.performance.length())
-  claim knocks.count == old knocks.count
-    + knocks.owed_by_replay(session.phase == :replaying, session.performance.holes, @playhead)
+  claim knocks.count
+    == old knocks.count
+      + knocks.owed_by_replay(session.phase == :replaying, session.performance.holes, @playhead)
 
   seek(@playhead + 1)
 }

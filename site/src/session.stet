@@ -72,8 +72,9 @@ pub fn play() {
 }
 
 fn resume() {
-  claim knocks.count == old knocks.count
-    + knocks.owed_by_replay(@phase == :replaying, @performance.holes, replay.playhead)
+  claim knocks.count
+    == old knocks.count
+      + knocks.owed_by_replay(@phase == :replaying, @performance.holes, replay.playhead)
 
   if replay.is_at_end { replay.rewind() }
   @phase = if @is_over { :replaying } else { :conducting }

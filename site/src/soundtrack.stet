@@ -23,8 +23,8 @@ task play {
   claim before Speakers.play(played, knocks_due) {
     knocks_due == knocks.count and match session.phase {
       :conducting => played.is_of_choir(session.performance.choir)
-      :replaying => session.performance.sung_at(replay.playhead) is some(choir)
-        and played.is_of_choir(choir)
+      :replaying =>
+        session.performance.sung_at(replay.playhead) is some(choir) and played.is_of_choir(choir)
       :choosing if listen.chord is some(chord) => played.is_of_listen(chord)
       else => played == :silence
     }
